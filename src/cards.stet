@@ -104,6 +104,14 @@ pub fn Cards.union(self, other: Cards) -> Cards {
   Cards { bits: @bits | other.bits }
 }
 
+pub fn Cards.overlaps(self, other: Cards) -> Bool {
+  claim if not result {
+    every card: Card { not (@has(card) and other.has(card)) }
+  }
+
+  (@bits & other.bits) != 0
+}
+
 // The cards of one suit whose ranks are from `low` to `high`.
 pub fn Cards.in_suit(self, suit: Suit, low: Rank = 2, high: Rank = ace) -> Cards {
   claim every card: Card {

@@ -1,5 +1,6 @@
 // Lets tests write cards as text.
 import ./cards { Card, Cards, Suit }
+import ./play { Position }
 
 // Reads a card such as "SA" or "HT".
 pub fn card_of(text: Str) -> Card {
@@ -13,4 +14,22 @@ pub fn cards_of(text: Str) -> Cards {
   var read_cards = Cards.empty()
   for word in text.words() { read_cards = read_cards.plus(card_of(word)) }
   read_cards
+}
+
+// Reads South's, West's, North's and East's hands, with a slash between them.
+pub fn deal_of(text: Str, trump: Suit? = none) -> Position {
+  hands = text.split('/').map(hand => cards_of(hand))
+  play.deal([hands[0], hands[1], hands[2], hands[3]], trump) else panic("not a deal")
+}
+
+// Plays cards such as "SA S2 HT" in turn.
+pub fn played(start: Position, text: Str) -> Position {
+  var position = start
+  for word in text.words() {
+    card = card_of(word)
+    if not position.legal_cards().has(card) { panic("not a legal card") }
+    position = position.after(card)
+  }
+
+  position
 }
