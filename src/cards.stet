@@ -16,6 +16,8 @@ pub table next_seat(seat: Seat) -> Seat {
   :east  => :south
 }
 
+pub fn partner(seat: Seat) -> Seat { next_seat(next_seat(seat)) }
+
 // North and South try for the goal, and East and West defend.
 pub fn Seat.is_defender(self) -> Bool { self is :west | :east }
 
