@@ -1,4 +1,5 @@
 // Lets tests write cards as text.
+import random
 import ./cards { Card, Cards, Suit }
 import ./play { Position }
 
@@ -32,4 +33,17 @@ pub fn played(start: Position, text: Str) -> Position {
   }
 
   position
+}
+
+// Deals from the top few ranks of a pack, so that neighboring cards are common.
+pub fn random_deal(seed: Int, size: Int, trump: Suit?) -> Position {
+  var rng = random.new(seed), pack = List<Card>()
+  for suit in Suit.all {
+    for rank in 13 - size..=14 { pack.push(Card { suit, rank }) }
+  }
+
+  rng.shuffle(edit pack)
+  var hands = [Cards.empty(); 4]
+  for at in 0..4 * size { hands[at % 4] = hands[at % 4].plus(pack[at]) }
+  play.deal(hands, trump) else panic("not a deal")
 }

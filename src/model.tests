@@ -1,0 +1,40 @@
+// A slow, plain player of cards, written from the spec. It shares no rules with the program.
+import ./cards { Card, Seat, Suit }
+import ./play { Position }
+
+// Seats are numbered in the order of play, from South's 0.
+pub data Table { hands: List<List<Card>>, trump: Suit?, leader: Int, trick: List<Card>, won: Int }
+
+pub fn table_of(start: Position) -> Table {
+  hands = Seat.all.map(seat => start.hand(seat).list())
+  Table { hands, trump: start.trump, leader: 0, trick: [], won: 0 }
+}
+
+pub fn Table.turn(self) -> Int { (@leader + @trick.size) % 4 }
+
+pub fn Table.choices(self) -> List<Card> {
+  hand = @hands[@turn()]
+  following = hand.filter(card => @trick.first()?.suit == card.suit)
+  if following.is_empty() { hand } else { following }
+}
+
+pub fn Table.after(self, card: Card) -> Table {
+  var next = self
+  next.hands[@turn()].retain(held => held != card)
+  next.trick.push(card)
+  if next.trick.size < 4 { return next }
+
+  led = next.trick[0].suit
+  place = next.trick.find_max_by(each => (each.suit == @trump, each.suit == led, each.rank))
+    else panic("a trick has cards")
+  next.leader = (@leader + place) % 4
+  if next.leader % 2 == 0 { next.won += 1 }
+  next.trick.clear()
+  next
+}
+
+// Tries every order of play.
+pub fn Table.best_result(self) -> Int {
+  results = @choices().map(card => @after(card).best_result())
+  (if @turn() % 2 == 0 { results.max() } else { results.min() }) else @won
+}

@@ -1,0 +1,111 @@
+// Solves a position with all four hands showing.
+import ./cards { Card }
+import ./instinct
+import ./play { Position, Tricks, is_legal }
+
+// Whether North and South can end with at least `goal` tricks, whatever the defenders do. That
+// takes one good card on their own turns, and an answer to every card on a defender's.
+pub spec fn can_make(position: Position, goal: Int) -> Bool {
+  decreases position.cards_left()
+
+  if position.tricks_left == 0 { return position.won >= goal }
+  if position.turn.is_defender() {
+    every card: Card {
+      if is_legal(position, card) { can_make(position.after(card), goal) }
+    }
+  } else {
+    any card: Card {
+      is_legal(position, card) and can_make(position.after(card), goal)
+    }
+  }
+}
+
+// With best play on both sides, North and South end with exactly this many tricks.
+pub spec fn is_worth(position: Position, tricks: Int) -> Bool {
+  can_make(position, tricks) and not can_make(position, tricks + 1)
+}
+
+// Remembers its answers for positions between tricks, which many orders of play lead to.
+pub type Solver { known: Map<(Position, Int), Bool> }
+  claim every question, answer in @known { answer == can_make(question.0, question.1) }
+
+pub fn Solver.new() -> Solver { Solver { known: Map() } }
+
+pub fn Solver.makes(edit self, position: Position, goal: Int) -> Bool {
+  claim result == can_make(position, goal)
+
+  proof within_reach(position, goal)
+  if position.won >= goal { return true }
+  if position.won + position.tricks_left < goal { return false }
+  if position.trick is not none { return @search(position, goal) }
+  if @known.get((position, goal)) is some(answer) { return answer }
+
+  answer = @search(position, goal)
+  @known[(position, goal)] = answer
+  answer
+}
+
+// Tries the likeliest cards first, and stops at one that gives the player on turn what they want.
+fn Solver.search(edit self, position: Position, goal: Int) -> Bool {
+  require position.tricks_left > 0
+  claim result == can_make(position, goal)
+
+  wanted = not position.turn.is_defender()
+  options = position.legal_cards()
+  var untried = options
+  while instinct.natural_card(position, untried) is some(card) {
+    invariant every each: Card {
+      if untried.has(each) { options.has(each) }
+    }
+
+    invariant every each: Card {
+      if options.has(each) and not untried.has(each) {
+        can_make(position.after(each), goal) != wanted
+      }
+    }
+
+    if @makes(position.after(card), goal) == wanted { return wanted }
+    untried = untried.minus(card)
+  }
+
+  not wanted
+}
+
+// The tricks that North and South end with, given best play on both sides.
+pub fn Solver.worth(edit self, position: Position) -> Tricks {
+  claim is_worth(position, result)
+
+  proof within_reach(position, position.won)
+  var tricks = position.won + position.tricks_left
+  proof within_reach(position, tricks + 1)
+  while not @makes(position, tricks) {
+    invariant tricks >= position.won and not can_make(position, tricks + 1)
+
+    tricks -= 1
+  }
+
+  tricks
+}
+
+// Tricks that are won stay won, and there are no more to win than are left.
+pub proof fn within_reach(position: Position, goal: Int) {
+  decreases position.cards_left()
+  claim if position.won >= goal { can_make(position, goal) }
+  claim if position.won + position.tricks_left < goal { not can_make(position, goal) }
+
+  prove every card: Card {
+    if is_legal(position, card) {
+      (position.won < goal or can_make(position.after(card), goal))
+        and (position.won + position.tricks_left >= goal
+          or not can_make(position.after(card), goal))
+    }
+  } by {
+    within_reach(position.after(card), goal)
+  }
+
+  prove if position.legal_cards().first() is some(card) {
+    is_legal(position, card)
+  } else {
+    position.tricks_left == 0
+  }
+}
