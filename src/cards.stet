@@ -55,6 +55,8 @@ const whole_pack: u64 = 0x7ffc_7ffc_7ffc_7ffc
 
 fn bit_of(card: Card) -> u64 { u64(1) << (16 * Int(card.suit) + card.rank) }
 
+fn card_at(bit: Int) -> Card { Card { suit: Suit.all[bit / 16], rank: bit % 16 } }
+
 pub fn Cards.empty() -> Cards {
   claim every card: Card { not result.has(card) }
   claim result.count() == 0
@@ -82,9 +84,30 @@ pub fn Cards.first(self) -> Card? {
     every card: Card { not @has(card) }
   }
 
-  if @bits == 0 { return none }
-  at = @bits.trailing_zeros()
-  Card { suit: Suit.all[at / 16], rank: at % 16 }
+  claim if result is some(lowest) {
+    every card: Card {
+      not (@has(card) and card.suit == lowest.suit and card.rank < lowest.rank)
+    }
+  }
+
+  if @bits == 0 { none } else { card_at(@bits.trailing_zeros()) }
+}
+
+// The highest card of the last suit that has any.
+pub fn Cards.last(self) -> Card? {
+  claim if result is some(card) {
+    @has(card)
+  } else {
+    every card: Card { not @has(card) }
+  }
+
+  claim if result is some(highest) {
+    every card: Card {
+      not (@has(card) and card.suit == highest.suit and card.rank > highest.rank)
+    }
+  }
+
+  if @bits == 0 { none } else { card_at(63 - @bits.leading_zeros()) }
 }
 
 pub fn Cards.plus(self, added: Card) -> Cards {
@@ -104,6 +127,12 @@ pub fn Cards.union(self, other: Cards) -> Cards {
   claim every card: Card { result.has(card) == (@has(card) or other.has(card)) }
 
   Cards { bits: @bits | other.bits }
+}
+
+pub fn Cards.without(self, other: Cards) -> Cards {
+  claim every card: Card { result.has(card) == (@has(card) and not other.has(card)) }
+
+  Cards { bits: @bits & ~other.bits }
 }
 
 pub fn Cards.overlaps(self, other: Cards) -> Bool {

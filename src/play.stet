@@ -24,7 +24,11 @@ pub type Position {
   claim every a: Seat, b: Seat, card: Card {
     a == b or not (@hands[Int(a)].has(card) and @hands[Int(b)].has(card))
   }
-  claim if @trick is some(trick) { has_played(@trick, @turn, trick.winner) }
+  // The card that's winning the trick has been played.
+  claim if @trick is some(trick) {
+    has_played(@trick, @turn, trick.winner)
+      and every seat: Seat { not @hands[Int(seat)].has(trick.best) }
+  }
 
 // How many players come between the leader's turn and this seat's.
 fn place_in_trick(leader: Seat, seat: Seat) -> Int { (Int(seat) - Int(leader) + 4) % 4 }

@@ -1,7 +1,10 @@
 // Solves a position with all four hands showing.
-import ./cards { Card }
+part proofs/solver
+
+import ./cards { Card, Seat }
+import ./equals { are_equals, equals_of }
 import ./instinct
-import ./play { Position, Tricks, is_legal }
+import ./play { Position, Trick, Tricks, is_legal }
 
 // Whether North and South can end with at least `goal` tricks, whatever the defenders do. That
 // takes one good card on their own turns, and an answer to every card on a defender's.
@@ -65,7 +68,14 @@ fn Solver.search(edit self, position: Position, goal: Int) -> Bool {
     }
 
     if @makes(position.after(card), goal) == wanted { return wanted }
-    untried = untried.minus(card)
+    alike = equals_of(position, card)
+    prove every each: Card {
+      if alike.has(each) { can_make(position.after(each), goal) != wanted }
+    } by {
+      equals_play_alike(position, card, each, goal)
+    }
+
+    untried = untried.without(alike)
   }
 
   not wanted
@@ -85,27 +95,4 @@ pub fn Solver.worth(edit self, position: Position) -> Tricks {
   }
 
   tricks
-}
-
-// Tricks that are won stay won, and there are no more to win than are left.
-pub proof fn within_reach(position: Position, goal: Int) {
-  decreases position.cards_left()
-  claim if position.won >= goal { can_make(position, goal) }
-  claim if position.won + position.tricks_left < goal { not can_make(position, goal) }
-
-  prove every card: Card {
-    if is_legal(position, card) {
-      (position.won < goal or can_make(position.after(card), goal))
-        and (position.won + position.tricks_left >= goal
-          or not can_make(position.after(card), goal))
-    }
-  } by {
-    within_reach(position.after(card), goal)
-  }
-
-  prove if position.legal_cards().first() is some(card) {
-    is_legal(position, card)
-  } else {
-    position.tricks_left == 0
-  }
 }
