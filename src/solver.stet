@@ -1,7 +1,7 @@
 // Solves a position with all four hands showing.
 part proofs/solver
 
-import ./cards { Card, Seat }
+import ./cards { Card, Cards, Seat }
 import ./equals { are_equals, equals_of }
 import ./instinct
 import ./play { Position, Trick, Tricks, is_legal }
@@ -79,6 +79,32 @@ fn Solver.search(edit self, position: Position, goal: Int) -> Bool {
   }
 
   not wanted
+}
+
+// The cards of the player on turn after which North and South can still make the goal.
+pub fn Solver.cards_that_make(edit self, position: Position, goal: Int) -> Cards {
+  claim every card: Card {
+    result.has(card) == (is_legal(position, card) and can_make(position.after(card), goal))
+  }
+
+  var making = Cards.empty(), untried = position.legal_cards()
+  while untried.first() is some(card) {
+    invariant every each: Card {
+      if untried.has(each) { is_legal(position, each) }
+    }
+
+    invariant every each: Card {
+      making.has(each)
+        == (is_legal(position, each)
+          and not untried.has(each)
+          and can_make(position.after(each), goal))
+    }
+
+    if @makes(position.after(card), goal) { making = making.plus(card) }
+    untried = untried.minus(card)
+  }
+
+  making
 }
 
 // The tricks that North and South end with, given best play on both sides.

@@ -1,0 +1,65 @@
+// Plays an ending out to its last trick, with best play on both sides.
+import ./cards { Card, Cards, Seat }
+import ./equals { equals_of }
+import ./instinct { natural_card }
+import ./play { Position, Tricks, is_legal }
+import ./solver { Solver, can_make, is_worth }
+
+// A card and the position that it was played in. It's a find if no other card would do, apart from
+// its equals, and instinct would have chosen another.
+pub type Play {
+  pub readonly position: Position,
+  pub readonly card: Card,
+  pub readonly is_find: Bool,
+}
+  claim is_legal(@position, @card)
+
+pub fn Play.seat(self) -> Seat { @position.turn }
+
+pub fn Play.outcome(self) -> Position { @position.after(@card) }
+
+// The play from an opening lead to the end, where North and South have `tricks` tricks.
+pub type Line { pub readonly plays: List<Play>, pub readonly tricks: Tricks }
+  claim @plays.size > 0
+  // Each play starts where the one before left off, and the last one ends the deal.
+  claim every at in 1..@plays.size { @plays[at].position == @plays[at - 1].outcome() }
+  claim @plays[@plays.size - 1].outcome().tricks_left == 0
+  claim @plays[@plays.size - 1].outcome().won == @tricks
+  // After the lead, neither side could have done better at any point.
+  claim every each in @plays { is_worth(each.outcome(), @tricks) }
+
+pub fn Line.opening(self) -> Play { @plays[0] }
+
+pub fn play_out(edit solver: Solver, start: Position, lead: Card) -> Line {
+  proved require is_legal(start, lead)
+  claim result.opening().position == start and result.opening().card == lead
+
+  var position = start.after(lead)
+  tricks = solver.worth(position)
+  var plays: List<Play> = [Play { position: start, card: lead, is_find: false }]
+  while position.tricks_left > 0 {
+    invariant plays.size > 0 and plays[0].position == start and plays[0].card == lead
+    invariant position == plays[plays.size - 1].outcome()
+    invariant every at in 1..plays.size { plays[at].position == plays[at - 1].outcome() }
+    invariant every each in plays { is_worth(each.outcome(), tricks) }
+
+    next = best_play(edit solver, position, tricks)
+    position = next.outcome()
+    plays.push(next)
+  }
+
+  Line { plays, tricks }
+}
+
+// The most natural of the cards that give nothing away.
+fn best_play(edit solver: Solver, position: Position, tricks: Tricks) -> Play {
+  proved require is_worth(position, tricks), position.tricks_left > 0
+  claim result.position == position and is_worth(result.outcome(), tricks)
+
+  enough = solver.cards_that_make(position, tricks)
+  best = enough.without(solver.cards_that_make(position, tricks + 1))
+  card = natural_card(position, best) else panic("some card keeps a position's worth")
+  is_find =
+    best == equals_of(position, card) and natural_card(position, position.legal_cards()) != card
+  Play { position, card, is_find }
+}

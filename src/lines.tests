@@ -1,0 +1,39 @@
+import ./cards { Suit }
+import ./helpers { card_of, deal_of, random_deal }
+import ./model
+
+fn line_after(start: Position, lead: Card) -> Line {
+  var solver = Solver.new()
+  play_out(edit solver, start, lead)
+}
+
+test "a card that instinct would miss is a find" {
+  // The suit is blocked, and North has no choice.
+  line = line_after(deal_of("SK SQ SJ / D2 D3 D4 / SA H2 H3 / HA HK C2"), card_of("SK"))
+  expect line.tricks == 1
+  expect not line.plays.any(each => each.is_find)
+
+  // North has to throw the king under the ace.
+  unblocked = line_after(deal_of("SA SQ SJ / D2 D3 D4 / SK S2 H3 / HA HK C2"), card_of("SA"))
+  expect unblocked.tricks == 3
+  expect unblocked.plays.filter(each => each.is_find).map(each => each.card) == [card_of("SK")]
+}
+
+test "the model accepts every card of a line, and counts the same tricks" (
+  seed: u32,
+  trump: Suit?,
+) {
+  start = random_deal(seed, 4, trump)
+  for lead in start.hand(:south).list() {
+    line = line_after(start, lead)
+    var table = model.table_of(start)
+    for each in line.plays {
+      expect Int(each.seat()) == table.turn()
+      expect table.choices().has(each.card)
+      table = table.after(each.card)
+    }
+
+    expect table.choices().is_empty()
+    expect table.won == line.tricks
+  }
+}
