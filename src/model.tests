@@ -38,3 +38,24 @@ pub fn Table.best_result(self) -> Int {
   results = @choices().map(card => @after(card).best_result())
   (if @turn() % 2 == 0 { results.max() } else { results.min() }) else @won
 }
+
+// The most tricks that North and South can be sure of by playing a top winner to each, until they
+// run out of those or lose the lead. The table has to be between tricks.
+pub fn Table.top_tricks(self) -> Int {
+  if @leader % 2 == 1 or @choices().is_empty() { return @won }
+  @cash_trick(self)
+}
+
+fn Table.cash_trick(self, before: Table) -> Int {
+  results = @choices().map(card => {
+    next = @after(card)
+    if not next.trick.is_empty() { return next.cash_trick(before) }
+    winning_card = (@trick + [card])[(next.leader - @leader + 4) % 4]
+    is_top = (before.hands[1] + before.hands[3]).all(
+      held => held.suit != winning_card.suit or held.rank < winning_card.rank
+    )
+    if next.won > @won and is_top { next.top_tricks() } else { @won }
+  })
+
+  (if @turn() % 2 == 0 { results.max() } else { results.min() }) else panic("a trick is under way")
+}

@@ -122,3 +122,27 @@ pub proof fn within_reach(position: Position, goal: Int) {
     position.tricks_left == 0
   }
 }
+
+// Whoever can make a goal can make a lower one.
+pub proof fn lower_goal_makes(position: Position, low: Int, high: Int) {
+  decreases position.cards_left()
+  claim if low <= high and can_make(position, high) { can_make(position, low) }
+
+  prove every card: Card {
+    if is_legal(position, card) and low <= high and can_make(position.after(card), high) {
+      can_make(position.after(card), low)
+    }
+  } by {
+    lower_goal_makes(position.after(card), low, high)
+  }
+}
+
+// A card of North's or South's that makes all that a position is worth makes no more than that.
+pub proof fn worth_is_kept(position: Position, card: Card, before: Int, after: Int) {
+  require not position.turn.is_defender(), is_legal(position, card), is_worth(position, before)
+  require can_make(position.after(card), before), is_worth(position.after(card), after)
+  claim after == before
+
+  lower_goal_makes(position.after(card), after + 1, before)
+  lower_goal_makes(position.after(card), before + 1, after)
+}

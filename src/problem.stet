@@ -1,0 +1,172 @@
+// Decides whether a deal is a problem, and works out its solution.
+import ./cards { Card, Cards }
+import ./equals { are_equals, equals_of }
+import ./instinct { is_top_winner }
+import ./lines { Line, play_out }
+import ./play { Position, Tricks, is_legal }
+import ./solver { Solver, can_make, is_worth, lower_goal_makes, worth_is_kept }
+
+// A deal that keeps all of the spec's promises. The key is the winning lead, with its equals.
+pub type Problem {
+  pub readonly start: Position,
+  pub readonly goal: Tricks,
+  pub readonly key: Cards,
+  pub readonly main_line: Line,
+  pub readonly defenses: List<Line>,
+}
+  // The goal can be made against any defense, and the defenders can prevent a trick more.
+  claim @start.is_start() and is_worth(@start, @goal)
+  // The key makes the goal, and no other lead does.
+  claim every lead: Card { @key.has(lead) == is_winning_lead(@start, @goal, lead) }
+  claim every a: Card, b: Card {
+    if @key.has(a) and @key.has(b) { are_equals(@start, :south, a, b) }
+  }
+  claim every lead: Card {
+    if @key.has(lead) { not wins_with_top_winner(@start, @goal, lead) }
+  }
+  claim @main_line.opening().position == @start and @key.has(@main_line.opening().card)
+  claim @main_line.tricks == @goal
+  // There's a way to go wrong, and each way has a defense that beats the goal.
+  claim @defenses.size > 0
+  claim every line in @defenses { line.opening().position == @start and line.tricks < @goal }
+  claim every lead: Card {
+    if @start.hand(:south).has(lead) and not @key.has(lead) { is_answered(@start, @defenses, lead) }
+  }
+
+spec fn is_winning_lead(start: Position, goal: Int, lead: Card) -> Bool {
+  is_legal(start, lead) and can_make(start.after(lead), goal)
+}
+
+spec fn is_answered(start: Position, defenses: [Line], lead: Card) -> Bool {
+  any line in defenses { are_equals(start, :south, line.opening().card, lead) }
+}
+
+// Whether the goal can be made by playing a top winner to the first trick: either this lead is one,
+// or North can play one whatever West does. Cashing winners has to begin in one of those ways.
+spec fn wins_with_top_winner(start: Position, goal: Int, lead: Card) -> Bool {
+  is_winning_lead(start, goal, lead)
+    and (is_top_winner(start, :south, lead) or every second: Card {
+      if is_legal(start.after(lead), second) {
+        north_cashes(start, goal, lead, start.after(lead).after(second))
+      }
+    })
+}
+
+// A discard doesn't count as playing a winner, but a ruff does.
+spec fn north_cashes(start: Position, goal: Int, lead: Card, position: Position) -> Bool {
+  any third: Card {
+    is_legal(position, third)
+      and is_top_winner(start, :north, third)
+      and (third.suit == lead.suit or third.suit == start.trump)
+      and can_make(position.after(third), goal)
+  }
+}
+
+// Why a deal isn't a problem. `several_leads` has the number of cards that win.
+pub type Flaw = every_lead_wins | several_leads(Int) | top_winners
+
+// Sets the goal at the most tricks that North and South can be sure of.
+pub fn pose(start: Position) -> Problem {
+  proved require start.is_start()
+  claim if succeeds { result.start == start }
+
+  var solver = Solver.new()
+  goal = solver.worth(start)
+  key = solver.cards_that_make(start, goal)
+  wrong_leads = start.hand(:south).without(key)
+  if wrong_leads.is_empty() { fail Flaw.every_lead_wins }
+
+  lead = key.first() else panic("some lead keeps a deal's worth")
+  if not are_one_lead(start, key, lead) { fail Flaw.several_leads(key.count()) }
+  if any_starts_with_top_winner(edit solver, start, goal, key) { fail Flaw.top_winners }
+
+  main_line = play_out(edit solver, start, lead)
+  proof worth_is_kept(start, lead, goal, main_line.tricks)
+  defenses = defend(edit solver, start, goal, wrong_leads)
+  Problem { start, goal, key, main_line, defenses }
+}
+
+fn are_one_lead(start: Position, leads: Cards, lead: Card) -> Bool {
+  proved require start.is_start(), is_legal(start, lead)
+  claim if result {
+    every a: Card, b: Card {
+      if leads.has(a) and leads.has(b) { are_equals(start, :south, a, b) }
+    }
+  }
+
+  leads == equals_of(start, lead)
+}
+
+fn any_starts_with_top_winner(edit solver: Solver, start: Position, goal: Int, key: Cards) -> Bool {
+  proved require every lead: Card {
+    if key.has(lead) { is_winning_lead(start, goal, lead) }
+  }
+
+  claim result == any lead: Card { key.has(lead) and wins_with_top_winner(start, goal, lead) }
+
+  leads = key.list()
+  for at, lead in leads {
+    invariant every earlier in leads[..at] { not wins_with_top_winner(start, goal, earlier) }
+
+    if starts_with_top_winner(edit solver, start, goal, lead) { return true }
+  }
+
+  false
+}
+
+fn starts_with_top_winner(edit solver: Solver, start: Position, goal: Int, lead: Card) -> Bool {
+  proved require is_winning_lead(start, goal, lead)
+  claim result == wins_with_top_winner(start, goal, lead)
+
+  if is_top_winner(start, :south, lead) { return true }
+  led = start.after(lead)
+  replies = led.legal_cards().list()
+  for at, second in replies {
+    invariant every earlier in replies[..at] { north_cashes(start, goal, lead, led.after(earlier)) }
+
+    can_cash = solver.cards_that_make(led.after(second), goal)
+      .list()
+      .any(
+        third => is_top_winner(start, :north, third)
+          and (third.suit == lead.suit or third.suit == start.trump)
+      )
+    prove can_cash == north_cashes(start, goal, lead, led.after(second))
+    if not can_cash { return false }
+  }
+
+  true
+}
+
+// Plays out each wrong lead, or the lowest of those that are equals.
+fn defend(edit solver: Solver, start: Position, goal: Int, leads: Cards) -> List<Line> {
+  proved require start.is_start()
+  proved require every lead: Card {
+    if leads.has(lead) {
+      is_legal(start, lead) and not can_make(start.after(lead), goal)
+    }
+  }
+
+  claim every line in result { line.opening().position == start and line.tricks < goal }
+  claim every lead: Card {
+    if leads.has(lead) { is_answered(start, result, lead) }
+  }
+
+  var defenses = List<Line>(), left = leads
+  while left.first() is some(lead) {
+    invariant every each: Card {
+      if left.has(each) { leads.has(each) }
+    }
+
+    invariant every line in defenses { line.opening().position == start and line.tricks < goal }
+    invariant every each: Card {
+      if leads.has(each) and not left.has(each) { is_answered(start, defenses, each) }
+    }
+
+    defense = play_out(edit solver, start, lead)
+    proof lower_goal_makes(start.after(lead), goal, defense.tricks)
+    defenses.push(defense)
+    left = left.without(equals_of(start, lead))
+  }
+
+  defenses
+}
