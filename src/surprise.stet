@@ -1,0 +1,95 @@
+// Judges how surprising a problem's winning lead is.
+import ./cards { Card, Seat }
+import ./instinct { is_top_winner, natural_card }
+import ./lines { Line, Play }
+import ./problem { Problem }
+
+// Something in the main line that goes against a player's habits.
+pub type Twist =
+  | underlead(winner: Card)  // South leads low, holding a top winner in the suit.
+  | sacrifice(lower: Card)  // South leads a card for the defenders to take, and keeps a lower one.
+  | duck(winner: Card)  // North could play a top winner, but lets the defenders have the trick.
+  | lost_lead(to: Seat)  // South gives up the first trick, with a top winner in another suit.
+  | jettison(seat: Seat, winner: Card)  // A top winner has to be thrown away.
+
+table twist_points(twist: Twist) -> Int {
+  :underlead(_)   => 3
+  :sacrifice(_)   => 3
+  :duck(_)        => 2
+  :lost_lead(_)   => 1
+  :jettison(_, _) => 3
+}
+
+// What's odd about the first trick.
+pub fn opening_twists(line: Line) -> List<Twist> {
+  start = line.opening().position
+  lead = line.opening().card
+  south = start.hand(:south)
+  winners = south.list().filter(card => is_top_winner(start, :south, card))
+  var twists = List<Twist>()
+  if winners.first_where(card => card.suit == lead.suit and card.rank > lead.rank) is some(winner) {
+    twists.push(:underlead(winner))
+  }
+
+  taker = line.plays[3].outcome().turn
+  if not taker.is_defender() { return twists }
+
+  if south.in_suit(lead.suit).first() is some(lowest) and lowest != lead {
+    twists.push(:sacrifice(lowest))
+  }
+
+  third = line.plays[2]
+  if third.position.hand(:north).in_suit(lead.suit).last() is some(highest)
+      and not is_top_winner(start, :north, third.card)
+      and is_top_winner(start, :north, highest)
+      and third.position.trick_with(highest).winner == :north {
+    twists.push(:duck(highest))
+  }
+
+  if winners.any(card => card.suit != lead.suit) { twists.push(:lost_lead(taker)) }
+  twists
+}
+
+// The first trick's twists, and then each winner that's thrown away.
+pub fn twists_of(line: Line) -> List<Twist> {
+  var twists = opening_twists(line)
+  for each in line.plays {
+    if is_jettison(each) { twists.push(:jettison(each.seat(), each.card)) }
+  }
+
+  twists
+}
+
+fn is_jettison(thrown: Play) -> Bool {
+  seat = thrown.seat()
+  thrown.is_find
+    and not seat.is_defender()
+    and is_top_winner(thrown.position, seat, thrown.card)
+    and thrown.position.trick_with(thrown.card).winner != seat
+}
+
+// Twists count most, then North's and South's finds, then wrong leads. A wrong lead counts double
+// if it takes a find to beat it. Missing the goal that an ending deserves costs more than any of
+// them.
+pub fn score(posed: Problem) -> Int {
+  twists = twists_of(posed.main_line).sum(twist => twist_points(twist))
+  finds = posed.main_line.plays.count(each => each.is_find and not each.seat().is_defender())
+  traps =
+    posed.defenses.count(line => line.plays.any(each => each.is_find and each.seat().is_defender()))
+  shortfall = max(least_goal(posed.start.tricks_left) - posed.goal, 0)
+  twists + 2 * finds + posed.defenses.size + traps - 4 * shortfall
+}
+
+// An ending is about winning most of the tricks.
+fn least_goal(size: Int) -> Int { size / 2 + 1 }
+
+fn least_score(size: Int) -> Int { 2 * size + 3 }
+
+pub fn is_surprising(posed: Problem) -> Bool {
+  start = posed.start
+  is_obvious = natural_card(start, start.legal_cards()) is some(card) and posed.key.has(card)
+  not is_obvious
+    and not opening_twists(posed.main_line).is_empty()
+    and posed.goal >= least_goal(start.tricks_left)
+    and score(posed) >= least_score(start.tricks_left)
+}
