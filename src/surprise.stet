@@ -20,8 +20,10 @@ table twist_points(twist: Twist) -> Int {
   :jettison(_, _) => 3
 }
 
+fn twist_score(line: Line) -> Int { twists_of(line).sum(twist => twist_points(twist)) }
+
 // What's odd about the first trick.
-pub fn opening_twists(line: Line) -> List<Twist> {
+fn opening_twists(line: Line) -> List<Twist> {
   start = line.opening().position
   lead = line.opening().card
   south = start.hand(:south)
@@ -72,16 +74,18 @@ fn is_jettison(thrown: Play) -> Bool {
 // if it takes a find to beat it. Missing the goal that an ending deserves costs more than any of
 // them.
 pub fn score(posed: Problem) -> Int {
-  twists = twists_of(posed.main_line).sum(twist => twist_points(twist))
   finds = posed.main_line.plays.count(each => each.is_find and not each.seat().is_defender())
   traps =
     posed.defenses.count(line => line.plays.any(each => each.is_find and each.seat().is_defender()))
   shortfall = max(least_goal(posed.start.tricks_left) - posed.goal, 0)
-  twists + 2 * finds + posed.defenses.size + traps - 4 * shortfall
+  twist_score(posed.main_line) + 2 * finds + posed.defenses.size + traps - 4 * shortfall
 }
 
 // An ending is about winning most of the tricks.
 fn least_goal(size: Int) -> Int { size / 2 + 1 }
+
+// Just giving up the lead is too common to be a surprise.
+const least_twist_score = 3
 
 fn least_score(size: Int) -> Int { 2 * size + 3 }
 
@@ -90,6 +94,7 @@ pub fn is_surprising(posed: Problem) -> Bool {
   is_obvious = natural_card(start, start.legal_cards()) is some(card) and posed.key.has(card)
   not is_obvious
     and not opening_twists(posed.main_line).is_empty()
+    and twist_score(posed.main_line) >= least_twist_score
     and posed.goal >= least_goal(start.tricks_left)
     and score(posed) >= least_score(start.tricks_left)
 }

@@ -1,0 +1,33 @@
+import ./model
+
+test "equals get neighboring ranks" {
+  expect ranks_for([:south, :west, :north, :east]) == [14, 13, 3, 2]
+  expect ranks_for([:south, :west, :west, :east]) == [14, 13, 12, 2]
+  expect ranks_for([:east, :east]) == [14, 13]
+  expect ranks_for(List.filled_by(13, at => Seat.all[at % 4])) == List.filled_by(13, at => 14 - at)
+}
+
+test "swaps keep a layout a deal of the size asked for" (seed: Int, size: HandSize, trump: Suit?) {
+  var rng = random.new(seed), layout = Layout.dealt(edit rng, size, trump)
+  for _ in 0..20 {
+    expect layout.position().tricks_left == size
+    layout = layout.swapped(edit rng)
+  }
+}
+
+test "the model agrees with what's made" {
+  trump: Suit? = each(none, some(Suit.hearts))
+  posed = make(each(0..4), 4, trump)
+  table = model.table_of(posed.start)
+  expect posed.start.tricks_left == 4
+  expect table.top_tricks() < posed.goal
+  for lead in table.choices() {
+    result = table.after(lead).best_result()
+    expect if posed.key.has(lead) { result == posed.goal } else { result < posed.goal }
+  }
+}
+
+test "a seed repeats its problem, and another seed gives another" {
+  expect make(1, 4, none).start == make(1, 4, none).start
+  expect make(1, 4, none).start != make(2, 4, none).start
+}
