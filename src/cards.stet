@@ -21,11 +21,11 @@ pub fn partner(seat: Seat) -> Seat { next_seat(next_seat(seat)) }
 // North and South try for the goal, and East and West defend.
 pub fn Seat.is_defender(self) -> Bool { self is :west | :east }
 
-pub table Suit | symbol: Str {
-  spades       | "♠"
-  hearts       | "♥"
-  diamonds     | "♦"
-  clubs        | "♣"
+pub table Suit | symbol: Str | title: Str {
+  spades       | "♠"         | "Spades"
+  hearts       | "♥"         | "Hearts"
+  diamonds     | "♦"         | "Diamonds"
+  clubs        | "♣"         | "Clubs"
 }
 
 pub type Rank = Int where 2 <= it <= 14

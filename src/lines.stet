@@ -30,6 +30,13 @@ pub type Line { pub readonly plays: List<Play>, pub readonly tricks: Tricks }
 
 pub fn Line.opening(self) -> Play { @plays[0] }
 
+// Four plays, beginning with the leader's.
+pub data PlayedTrick { plays: List<Play>, winner: Seat }
+
+pub fn Line.tricks_played(self) -> List<PlayedTrick> {
+  @plays.chunks(4).map(plays => PlayedTrick { plays, winner: plays[3].outcome().turn })
+}
+
 pub fn play_out(edit solver: Solver, start: Position, lead: Card) -> Line {
   proved require is_legal(start, lead)
   claim result.opening().position == start and result.opening().card == lead

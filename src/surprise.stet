@@ -33,14 +33,14 @@ fn opening_twists(line: Line) -> List<Twist> {
     twists.push(:underlead(winner))
   }
 
-  taker = line.plays[3].outcome().turn
-  if not taker.is_defender() { return twists }
+  trick = line.tricks_played()[0]
+  if not trick.winner.is_defender() { return twists }
 
   if south.in_suit(lead.suit).first() is some(lowest) and lowest != lead {
     twists.push(:sacrifice(lowest))
   }
 
-  third = line.plays[2]
+  third = trick.plays[2]
   if third.position.hand(:north).in_suit(lead.suit).last() is some(highest)
       and not is_top_winner(start, :north, third.card)
       and is_top_winner(start, :north, highest)
@@ -48,7 +48,7 @@ fn opening_twists(line: Line) -> List<Twist> {
     twists.push(:duck(highest))
   }
 
-  if winners.any(card => card.suit != lead.suit) { twists.push(:lost_lead(taker)) }
+  if winners.any(card => card.suit != lead.suit) { twists.push(:lost_lead(trick.winner)) }
   twists
 }
 

@@ -1,0 +1,61 @@
+// The sentences that the printed text and the pictures share.
+import ./cards { Card, Cards }
+import ./equals { equals_of }
+import ./lines { Line }
+import ./play { Position }
+import ./problem { Problem }
+import ./surprise { Twist }
+
+pub const title = "Win the Last Tricks"
+pub const question = "Only one lead succeeds. Which?"
+pub const find_legend = "the only card that will do, and not the obvious one"
+
+pub fn trumps(start: Position) -> Text {
+  suit = start.trump else return "There are no trumps."
+  "{suit.title} are trumps."
+}
+
+pub fn task(start: Position, goal: Int) -> Text {
+  size = start.tricks_left
+  tricks = if goal == size { "all {size} tricks" } else { "{goal} of the {size} tricks" }
+  "South leads. North and South must win {tricks} against any defense."
+}
+
+// Names a set of equals, as in "♠K or ♠Q".
+fn any_of(leads: Cards) -> Text {
+  var names = leads.list().map(card => "{card}")
+  last = names.pop() else panic("a lead has a card")
+  if names.is_empty() { last } else { "{names.join(", ")} or {last}" }
+}
+
+pub fn answer(posed: Problem) -> Text { "Lead the {any_of(posed.key)}!" }
+
+// What makes the main line surprising, a sentence at a time.
+pub fn explanation(posed: Problem) -> List<Text> {
+  lead = posed.main_line.opening().card
+  surprise.twists_of(posed.main_line).map(twist => describe(twist, lead))
+}
+
+fn describe(twist: Twist, lead: Card) -> Text {
+  match twist {
+    :underlead(winner) => "South leads away from the {winner}, a top winner."
+    :sacrifice(lower) => "South gives up the {lead} and keeps the {lower}."
+    :duck(winner) => "North holds back the {winner}."
+    :lost_lead(seat) => "{seat.title} is handed the lead before South has cashed a winner."
+    :jettison(seat, winner) => "{seat.title} has to throw away the {winner}, a top winner."
+  }
+}
+
+pub fn main_line_heading(posed: Problem) -> Text { "Main line: {posed.goal.with_noun("trick")}" }
+
+pub fn defense_heading(defense: Line) -> Text {
+  opening = defense.opening()
+  leads = any_of(equals_of(opening.position, opening.card))
+  result = if defense.tricks == 0 {
+    "No tricks"
+  } else {
+    "Only {defense.tricks.with_noun("trick")}"
+  }
+
+  "{leads}? {result}"
+}
