@@ -1,5 +1,5 @@
 // These tests run the real main on a simulated machine.
-import server/scenarios { run_command, start_command }
+import server/scenarios { read_file, run_command, start_command, write_file }
 
 fn with_tool(scene: fn()) { scenarios.run(main, autostart: false, scene) }
 
@@ -24,6 +24,24 @@ test "a problem that was made at random can be made again from its number" with 
 
 test "the number chooses among all the suits and no trumps" {
   expect Set.of(List.filled_by(50, at => usual_trump(at + 1))).size == 5
+}
+
+test "--out saves the pictures, and keeps those of other problems" with scenarios {
+  posed = maker.make(3, 4, none)
+  with_tool(() => {
+    expect run_command("-n 3 -c 4 -t notrump --out club/board").exit_code == 0
+    expect run_command("-n 4 -c 4 -t notrump --out club/board").exit_code == 0
+    expect read_file("club/board/problem-3.svg") == sheets.problem_sheet(3, posed.start, posed.goal)
+  })
+}
+
+test "a folder that can't be made is reported" with scenarios {
+  with_tool(() => {
+    write_file("board", "in the way")
+    run = run_command("-n 3 -c 4 --out board")
+    expect (run.exit_code, run.stdout) == (1, "")
+    expect run.stderr.starts_with("lasttricks: \"board\": ")
+  })
 }
 
 test "a wrong option is refused" with scenarios {

@@ -1,0 +1,152 @@
+// Draws cards, and the table with all four hands on it, as pieces of SVG.
+import markup
+import ./cards { Card, Cards, Seat, Suit, rank_text }
+import ./play { Position }
+
+pub const page_width = 840
+pub const page_height = 1188  // A4's proportions
+pub const margin = 40
+pub const table_width = page_width - 2 * margin
+pub const table_height = 680
+
+pub const ink = "#1f2428"
+pub const faint_ink = "#6b6f66"
+pub const felt = "#1d6048"
+pub const gold = "#f2c14e"
+const red = "#c0262d"
+
+const card_width = 80
+const card_height = 116
+const max_hand_width = 304
+
+// The suits are shapes and not characters, which some fonts lack and others turn into emoji.
+// Each is 100 high, and centered on the origin.
+table suit_outline(suit: Suit) -> Str {
+  :spades   => "M0-50C12-28 46-12 46 12C46 34 18 40 5 22C6 36 10 44 18 50H-18C-10 44-6 36-5 22C-18 40-46 34-46 12C-46-12-12-28 0-50Z"
+  :hearts   => "M0 48C-12 26-47 4-47-21C-47-50-8-55 0-24C8-55 47-50 47-21C47 4 12 26 0 48Z"
+  :diamonds => "M0-50Q17-22 40 0Q17 22 0 50Q-17 22-40 0Q-17-22 0-50Z"
+  :clubs    => "M-12-8A23 23 0 1 1 12-8A23 23 0 1 1 5 21C6 36 10 44 18 50H-18C-10 44-6 36-5 21A23 23 0 1 1-12-8Z"
+}
+
+// A whole SVG file.
+pub fn sheet(title: Str, height: Int, parts: List<Html>) -> Text {
+  page: Html = """
+    <svg xmlns="http://www.w3.org/2000/svg" viewBox="0 0 {page_width} {height}" width="{page_width}" height="{height}" font-family="'Times New Roman', 'Liberation Serif', serif" fill="{ink}">
+    <title>{title}</title>
+    <rect width="{page_width}" height="{height}" fill="#fffdf6"/>
+    {parts}
+    </svg>
+
+    """
+  page.xml()
+}
+
+pub table Anchor | attribute: Str {
+  left           | "start"
+  center         | "middle"
+  right          | "end"
+}
+
+pub data Style { size: Int, color: Str = ink, anchor: Anchor = :left, is_bold: Bool = false }
+
+pub fn label(text: Str, x: Int, y: Int, style: Style) -> Html {
+  weight = if style.is_bold { "bold" } else { "normal" }
+  """
+    <text x="{x}" y="{y}" font-size="{style.size}" font-weight="{weight}" fill="{style.color}" text-anchor="{style.anchor.attribute}">{text}</text>
+
+    """
+}
+
+pub table suit_color(suit: Suit) -> Str {
+  :spades or :clubs    => ink
+  :hearts or :diamonds => red
+}
+
+// A suit's shape, centered on a point.
+pub fn pip(suit: Suit, x: Int, y: Int, size: Int) -> Html {
+  """
+    <path d="{suit_outline(suit)}" transform="translate({x} {y}) scale({F64(size) / 100.0})" fill="{suit_color(suit)}"/>
+
+    """
+}
+
+// The table, with its top left corner at the origin. The `raised` cards stand out from their hand.
+pub fn card_table(start: Position, raised: Cards) -> Html {
+  hands = Seat.all.map(seat => hand_of_cards(seat, start.hand(seat), raised))
+  """
+    <rect width="{table_width}" height="{table_height}" rx="28" fill="{felt}"/>
+    <rect x="10" y="10" width="{table_width - 20}" height="{table_height - 20}" rx="20" fill="none" stroke="{gold}" stroke-opacity="0.5"/>
+    {trump_marker(start.trump)}{hands}
+    """
+}
+
+fn trump_marker(trump: Suit?) -> Html {
+  x = table_width / 2
+  y = table_height / 2
+  small = Style { size: 13, anchor: :center }
+  face: List<Html> = if trump is some(suit) {
+    [pip(suit, x, y - 9, 36), label("trumps", x, y + 25, small)]
+  } else {
+    [
+      label("NO", x, y + 2, Style { ..small, size: 26, is_bold: true }),
+      label("trumps", x, y + 20, small),
+    ]
+  }
+
+  """
+    <circle cx="{x}" cy="{y}" r="40" fill="#fffdf6" stroke="{gold}" stroke-width="3"/>
+    {face}
+    """
+}
+
+// The middle of a seat's hand.
+table hand_center(seat: Seat) -> (Int, Int) {
+  :north => (table_width / 2, 132)
+  :west  => (24 + max_hand_width / 2, table_height / 2)
+  :east  => (table_width - 24 - max_hand_width / 2, table_height / 2)
+  :south => (table_width / 2, table_height - 132)
+}
+
+fn hand_of_cards(seat: Seat, hand: Cards, raised: Cards) -> Html {
+  (x, y) = hand_center(seat)
+  gaps = hand.count() - 1
+  step = if gaps == 0 { 0 } else { min(56, (max_hand_width - card_width) / gaps) }
+  left = x - (card_width + step * gaps) / 2
+  top = y - card_height / 2
+  var faces = List<Html>()
+  for at, card in hand.list() {
+    showing = if at == gaps { card_width } else { step }
+    faces.push(card_face(card, left + at * step, top, showing, raised.has(card)))
+  }
+
+  style = Style { size: 24, color: "#fffdf6", anchor: :center }
+  name = if seat == :south {
+    label("South leads", x, top + card_height + 34, Style { ..style, color: gold, is_bold: true })
+  } else {
+    label(seat.title, x, top - 16, style)
+  }
+
+  """
+    <g class="{seat.name}">
+    {name}{faces}</g>
+
+    """
+}
+
+// `showing` is the width that the next card leaves uncovered.
+fn card_face(card: Card, x: Int, y: Int, showing: Int, is_raised: Bool) -> Html {
+  style = Style { size: 24, color: suit_color(card.suit), anchor: :center, is_bold: true }
+  marks: List<Html> = [
+    label(rank_text(card.rank), 17, 27, style),
+    pip(card.suit, 17, 43, 19),
+    pip(card.suit, showing / 2, 84, min(40, showing - 8)),
+  ]
+  (top, paper) = if is_raised { (y - 34, "#ffe9a8") } else { (y, "#fff") }
+  """
+    <g aria-label="{card.text()}" transform="translate({x} {top})">
+    <rect x="-2" y="2" width="{card_width}" height="{card_height}" rx="7" fill="#000" opacity="0.22"/>
+    <rect width="{card_width}" height="{card_height}" rx="7" fill="{paper}" stroke="#8a8f88"/>
+    {marks}</g>
+
+    """
+}

@@ -1,0 +1,26 @@
+import ./cards { Seat, Suit }
+import ./helpers { random_deal }
+import ./maker { HandSize }
+
+// The names of the cards that are drawn for a seat.
+fn drawn_hand(svg: Str, seat: Seat) -> List<Text> {
+  from_seat = svg.cut_text("<g class=\"{seat.name}\">").1 else panic("the seat isn't drawn")
+  pieces = from_seat.cut_text("<g class=").0.split_text("aria-label=\"").list()
+  pieces[1..].map(piece => "{piece.cut('"').0}")
+}
+
+test "the problem sheet shows the deal, and singles out no card" (
+  seed: u32,
+  size: HandSize,
+  trump: Suit?,
+) {
+  start = random_deal(seed, size, trump)
+  svg = problem_sheet(12, start, 3)
+  for seat in Seat.all {
+    expect drawn_hand(svg, seat) == start.hand(seat).list().map(card => card.text())
+  }
+
+  expect svg.count("fill=\"#fff\"") == 4 * size
+  expect svg.contains("No. 12<") and svg.contains("must win 3 of the {size} tricks")
+  expect svg.contains(if trump is some(suit) { suit.title } else { "no trumps" })
+}
