@@ -15,6 +15,8 @@ pub const felt = "#1d6048"
 pub const gold = "#f2c14e"
 const red = "#c0262d"
 
+const punctuation = ascii_set(".,!?")
+
 const card_width = 80
 const card_height = 116
 const max_hand_width = 304
@@ -41,6 +43,15 @@ pub fn sheet(title: Str, height: Int, parts: List<Html>) -> Text {
   page.xml()
 }
 
+// Moves a piece that was drawn at the origin.
+pub fn placed(piece: Html, x: Int, y: Int, scale: F64 = 1.0) -> Html {
+  """
+    <g transform="translate({x} {y}) scale({scale})">
+    {piece}</g>
+
+    """
+}
+
 pub table Anchor | attribute: Str {
   left           | "start"
   center         | "middle"
@@ -52,9 +63,25 @@ pub data Style { size: Int, color: Str = ink, anchor: Anchor = :left, is_bold: B
 pub fn label(text: Str, x: Int, y: Int, style: Style) -> Html {
   weight = if style.is_bold { "bold" } else { "normal" }
   """
-    <text x="{x}" y="{y}" font-size="{style.size}" font-weight="{weight}" fill="{style.color}" text-anchor="{style.anchor.attribute}">{text}</text>
+    <text x="{x}" y="{y}" font-size="{style.size}" font-weight="{weight}" fill="{style.color}" text-anchor="{style.anchor.attribute}">{with_red_cards(text)}</text>
 
     """
+}
+
+// Colors the hearts and diamonds that a sentence names.
+fn with_red_cards(text: Str) -> List<Html> {
+  var pieces = List<Html>()
+  for word in text.split(' ') {
+    if not pieces.is_empty() { pieces.push(" ") }
+    if word.starts_with(Suit.hearts.symbol) or word.starts_with(Suit.diamonds.symbol) {
+      card = word.trim_chars(punctuation)
+      pieces.push("<tspan fill=\"{red}\">{card}</tspan>{word[card.size..]}")
+    } else {
+      pieces.push("{word}")
+    }
+  }
+
+  pieces
 }
 
 pub table suit_color(suit: Suit) -> Str {

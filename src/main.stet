@@ -42,9 +42,11 @@ fn usual_trump(number: Number) -> Suit? {
   if rng.chance(0.5) { none } else { rng.choice(Suit.all) }
 }
 
-// The names have the number in them, so that this week's files don't replace last week's.
+// The names have the number in them, so that this week's files don't replace last week's. The
+// solution is saved first, so that a failed run doesn't leave a new problem without one.
 fn save_sheets(folder: Path, number: Number, posed: Problem) {
   io.make_folders(folder)
+  io.save("{folder}/solution-{number}.svg", sheets.solution_sheet(number, posed))
   io.save("{folder}/problem-{number}.svg", sheets.problem_sheet(number, posed.start, posed.goal))
 }
 

@@ -32,6 +32,7 @@ test "--out saves the pictures, and keeps those of other problems" with scenario
     expect run_command("-n 3 -c 4 -t notrump --out club/board").exit_code == 0
     expect run_command("-n 4 -c 4 -t notrump --out club/board").exit_code == 0
     expect read_file("club/board/problem-3.svg") == sheets.problem_sheet(3, posed.start, posed.goal)
+    expect read_file("club/board/solution-3.svg") == sheets.solution_sheet(3, posed)
   })
 }
 

@@ -1,8 +1,12 @@
 // Lays out the pages that go on the notice board.
 import markup
 import ./cards { Cards }
-import ./drawing { Style, card_table, faint_ink, felt, label, margin, page_height, page_width }
+import ./drawing {
+  Style, card_table, faint_ink, felt, label, margin, page_height, page_width, placed,
+}
 import ./play { Position }
+import ./problem { Problem }
+import ./trick_grid
 import ./wording
 
 // This is given the deal and not the Problem, so that it has no answer to give away.
@@ -10,15 +14,10 @@ pub fn problem_sheet(number: Int, start: Position, goal: Int) -> Text {
   middle = page_width / 2
   plain = Style { size: 20, anchor: :center }
   small = Style { ..plain, size: 16, color: faint_ink }
-  diagram: Html = """
-    <g transform="translate({margin} 180)">
-    {card_table(start, Cards.empty())}</g>
-
-    """
   drawing.sheet("{wording.title}, No. {number}", page_height, [
     label(wording.title, middle, 106, Style { ..plain, size: 56, color: felt, is_bold: true }),
     label("Problem No. {number}", middle, 148, Style { ..plain, color: faint_ink }),
-    diagram,
+    placed(card_table(start, Cards.empty()), margin, 180),
     label(wording.trumps(start), middle, 922, Style { ..plain, size: 28 }),
     label(wording.task(start, goal), middle, 964, plain),
     label(wording.question, middle, 1030, Style { ..plain, size: 36, color: felt, is_bold: true }),
@@ -41,4 +40,52 @@ pub fn problem_sheet(number: Int, start: Position, goal: Int) -> Text {
       small,
     ),
   ])
+}
+
+const columns = 3
+const gutter = 20
+const diagram_scale = 0.55
+const diagram_height = 374
+const main_line_scale = 1.33
+
+// The page is as long as the problem's, or longer if the defenses need more room.
+pub fn solution_sheet(number: Int, posed: Problem) -> Text {
+  heading = "{wording.title}, No. {number}: the solution"
+  var parts: List<Html> = [
+    label(heading, margin, 58, Style { size: 20, color: faint_ink }),
+    label(wording.answer(posed), margin, 108, Style { size: 42, is_bold: true }),
+  ]
+  var y = 118
+  for sentence in wording.explanation(posed) {
+    y += 24
+    parts.push(label(sentence, margin, y, Style { size: 18 }))
+  }
+
+  y += 24
+  main_line = trick_grid.grid(wording.main_line_heading(posed), posed.main_line)
+  parts.push(placed(card_table(posed.start, posed.key), margin, y, diagram_scale))
+  parts.push(placed(main_line, 480, y, main_line_scale))
+
+  y += diagram_height + 24
+  task = "{wording.trumps(posed.start)} {wording.task(posed.start, posed.goal)}"
+  parts.push(label(task, margin, y, Style { size: 15, color: faint_ink }))
+
+  y += 46
+  parts.push(label("The defense to each wrong lead", margin, y, Style {
+    size: 24,
+    color: felt,
+    is_bold: true,
+  }))
+
+  y += gutter
+  row_pitch = trick_grid.height(posed.start.tricks_left) + gutter
+  for at, defense in posed.defenses {
+    left = margin + (trick_grid.width + gutter) * (at % columns)
+    grid = trick_grid.grid(wording.defense_heading(defense), defense)
+    parts.push(placed(grid, left, y + row_pitch * (at / columns)))
+  }
+
+  y += row_pitch * posed.defenses.size.ceil_div(columns)
+  parts.push(placed(trick_grid.legend(), margin, y))
+  drawing.sheet(heading, max(page_height, y + 22 + margin), parts)
 }

@@ -1,0 +1,90 @@
+// Draws a line of play as a grid, with a row for each trick and a column for each seat.
+import markup
+import ./cards { Seat, rank_text }
+import ./drawing { Style, faint_ink, ink, label, pip, suit_color }
+import ./lines { Line, Play, PlayedTrick }
+import ./wording
+
+pub const width = 240
+const number_width = 16
+const column_width = (width - number_width) / 4
+const heading_height = 44
+const row_height = 24
+
+const won_color = "#cbe8d3"
+const lost_color = "#f6d9d2"
+
+pub fn height(tricks: Int) -> Int { heading_height + row_height * tricks }
+
+// The grid, with its top left corner at the origin.
+pub fn grid(heading: Str, line: Line) -> Html {
+  // A long run of equals needs smaller type.
+  heading_size = min(17, 2 * width / heading.char_count())
+  seat_style = Style { size: 12, color: faint_ink, anchor: :center }
+  seats =
+    Seat.all.map(seat => label(seat.title, column_left(seat) + column_width / 2, 38, seat_style))
+  var rows = List<Html>()
+  for at, trick in line.tricks_played() { rows.push(row(at, trick)) }
+
+  """
+    <g class="line">
+    {label(heading, 0, 16, Style { size: heading_size, is_bold: true })}
+    <rect y="23" width="{width}" height="1" fill="{ink}"/>
+    {seats}{rows}</g>
+
+    """
+}
+
+fn column_left(seat: Seat) -> Int { number_width + column_width * Int(seat) }
+
+fn row(at: Int, trick: PlayedTrick) -> Html {
+  top = heading_height + row_height * at
+  shade = if trick.winner.is_defender() { lost_color } else { won_color }
+  parts: List<Html> = [
+    label("{at + 1}", 2, top + 16, Style { size: 12, color: faint_ink }),
+    winner_patch(column_left(trick.winner), top, column_width, shade),
+    lead_arrow(column_left(trick.plays[0].seat()) + 2, top + 11),
+  ]
+  "{parts}{trick.plays.map(each => cell(each, top))}"
+}
+
+fn cell(each: Play, top: Int) -> Html {
+  left = column_left(each.seat())
+  rank = rank_text(each.card.rank) + if each.is_find { "!" } else { "" }
+  style = Style { size: 16, color: suit_color(each.card.suit), is_bold: each.is_find }
+  """
+    <g aria-label="{each.seat().title} {each.card.text()}">
+    {pip(each.card.suit, left + 19, top + 11, 13)}{label(rank, left + 28, top + 16, style)}</g>
+
+    """
+}
+
+fn winner_patch(left: Int, top: Int, patch_width: Int, color: Str) -> Html {
+  """
+    <rect x="{left}" y="{top}" width="{patch_width}" height="{row_height - 2}" rx="5" fill="{color}"/>
+
+    """
+}
+
+fn lead_arrow(x: Int, y: Int) -> Html {
+  """
+    <path d="M0-4L6 0L0 4Z" transform="translate({x} {y})" fill="{faint_ink}"/>
+
+    """
+}
+
+// What the grids' marks mean, in one row that starts at the origin.
+pub fn legend() -> Html {
+  style = Style { size: 13, color: faint_ink }
+  parts: List<Html> = [
+    lead_arrow(0, 11),
+    label("led", 11, 15, style),
+    winner_patch(48, 0, 22, won_color),
+    label("won by North or South", 76, 15, style),
+    winner_patch(220, 0, 22, lost_color),
+    label("won by East or West", 248, 15, style),
+    label("!", 382, 16, Style { size: 16, is_bold: true }),
+    label(wording.find_legend, 393, 15, style),
+  ]
+  "{parts}"
+}
