@@ -100,8 +100,18 @@ pub fn Solver.cards_that_make(edit self, position: Position, goal: Int) -> Cards
           and can_make(position.after(each), goal))
     }
 
-    if @makes(position.after(card), goal) { making = making.plus(card) }
-    untried = untried.minus(card)
+    alike = equals_of(position, card)
+    prove every each: Card {
+      if alike.has(each) {
+        is_legal(position, each)
+          and can_make(position.after(each), goal) == can_make(position.after(card), goal)
+      }
+    } by {
+      equals_play_alike(position, card, each, goal)
+    }
+
+    if @makes(position.after(card), goal) { making = making.union(alike) }
+    untried = untried.without(alike)
   }
 
   making
