@@ -47,19 +47,3 @@ fn rivals_of(position: Position) -> Cards {
     .union(position.hand(partner(position.turn)))
   if position.trick is some(trick) { held.plus(trick.best) } else { held }
 }
-
-// The different plays that the player on turn has, each as a set of equals.
-pub fn choices(position: Position) -> List<Cards> {
-  var found = List<Cards>(), left = position.legal_cards()
-  while left.first() is some(card) {
-    invariant every each: Card {
-      if left.has(each) { position.legal_cards().has(each) }
-    }
-
-    equals = equals_of(position, card)
-    found.push(equals)
-    left = left.without(equals)
-  }
-
-  found
-}

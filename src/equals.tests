@@ -1,5 +1,16 @@
 import ./helpers { cards_of, deal_of, played }
 
+// Splits the legal cards into sets of equals.
+fn choices(position: Position) -> List<Cards> {
+  var found = List<Cards>(), left = position.legal_cards()
+  while left.first() is some(card) {
+    found.push(equals_of(position, card))
+    left = left.without(equals_of(position, card))
+  }
+
+  found
+}
+
 test "neighbors are one choice, even across cards that are gone" {
   start = deal_of("SA SK S9 S4 / S5 H2 H3 H4 / D2 D3 D4 D5 / C2 C3 C4 C5")
   expect choices(start) == [cards_of("S4"), cards_of("SA SK S9")]
