@@ -103,6 +103,11 @@ pub fn Position.after(self, card: Card) -> Position {
     result.hand(seat) == if seat == @turn { @hand(seat).minus(card) } else { @hand(seat) }
   }
 
+  // Within a trick, play goes round in order, and the suit to follow is that of its first card.
+  claim if result.trick is some(trick) {
+    result.turn == next_seat(@turn) and trick.led == (@trick?.led else card.suit)
+  }
+
   var hands = @hands
   hands[Int(@turn)] = @hand(@turn).minus(card)
   trick = @trick_with(card)
