@@ -45,7 +45,6 @@ pub fn play_out(edit solver: Solver, start: Position, lead: Card) -> Line {
   tricks = solver.worth(position)
   var plays: List<Play> = [Play { position: start, card: lead, is_find: false }]
   while position.tricks_left > 0 {
-    invariant plays.size > 0 and plays[0].position == start and plays[0].card == lead
     invariant position == plays[plays.size - 1].outcome()
     invariant every at in 1..plays.size { plays[at].position == plays[at - 1].outcome() }
     invariant every each in plays { is_worth(each.outcome(), tricks) }

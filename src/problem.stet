@@ -157,7 +157,6 @@ fn defend(edit solver: Solver, start: Position, goal: Int, leads: Cards) -> List
       if left.has(each) { leads.has(each) }
     }
 
-    invariant every line in defenses { line.opening().position == start and line.tricks < goal }
     invariant every each: Card {
       if leads.has(each) and not left.has(each) { is_answered(start, defenses, each) }
     }

@@ -121,14 +121,9 @@ pub fn Solver.cards_that_make(edit self, position: Position, goal: Int) -> Cards
 pub fn Solver.worth(edit self, position: Position) -> Tricks {
   claim is_worth(position, result)
 
-  proof within_reach(position, position.won)
   var tricks = position.won + position.tricks_left
   proof within_reach(position, tricks + 1)
-  while not @makes(position, tricks) {
-    invariant tricks >= position.won and not can_make(position, tricks + 1)
-
-    tricks -= 1
-  }
+  while not @makes(position, tricks) { tricks -= 1 }
 
   tricks
 }

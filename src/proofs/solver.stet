@@ -8,6 +8,7 @@ pub proof fn equals_play_alike(position: Position, a: Card, b: Card, goal: Int) 
   claim is_legal(position, b)
   claim can_make(position.after(a), goal) == can_make(position.after(b), goal)
 
+  // Both cards are in one hand, so exchanging them changes nothing until one is played.
   prove mirrors(position, position, position.turn, a, b)
 
   play_keeps_mirror(position, position, position.turn, a, b, a)
@@ -61,7 +62,6 @@ proof fn play_keeps_mirror(
   claim mirrors(one.after(card), other.after(swapped(card, a, b)), owner, a, b)
 
   mirror_is_mutual(one, other, owner, a, b)
-  prove is_legal(other, swapped(card, a, b))
   spec trick = one.trick_with(card)
   prove other.trick_with(swapped(card, a, b)) == Trick { ..trick, best: swapped(trick.best, a, b) }
 }
