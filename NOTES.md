@@ -6,7 +6,8 @@
 - **What is "just playing top winners"?** It's read strictly: a deal is rejected if the goal can be
   made by so much as starting with a top winner, whether South leads it or North plays it to the
   first trick.
-- **What is surprising?** The spec doesn't say, so it's a score that a deal has to reach.
+- **What is surprising?** The spec doesn't say, so it's a score that a deal has to reach (see
+  below). It hasn't been tried on a club's players.
 
 ## Rules that must always hold
 1. Every hand has the same number of cards, and no card is in two hands.
@@ -18,3 +19,23 @@
 6. The main line wins the promised tricks, and every wrong lead comes with a defense that beats it,
    whatever North and South try.
 7. The sheet for the notice board shows the deal that was solved, and doesn't give the answer away.
+
+## Other rules
+- South always leads, and plays with North. The goal is the most tricks that they can be sure of, and
+  is always more than half of those left.
+- Two cards in one hand are equivalent if no other hand, even partner's, has a card between them.
+  The solution names them all, and its line leads the lowest.
+- A top winner is a card that neither opponent can outrank in its suit.
+- The winning lead is never the one that a player would reach for first. Its first trick has a twist:
+  leading away from a winner, giving up a high card, holding back North's winner, or losing the lead
+  with a winner uncashed. Losing the lead isn't enough by itself.
+- The score counts those twists, winners that have to be thrown away, hard plays by North and South,
+  and wrong leads, most of all those that are hard to beat. A longer ending needs a higher score.
+- A line shows one of the best defenses, and not every variation. Among plays that are equally good,
+  each side makes the most natural one.
+- A "!" marks a play that's the only one to get the line's result, counting equivalent cards as one,
+  and that isn't the natural one.
+- Every suit has at least two cards in the deal. Its high cards run down from the ace, and the rest
+  run down to the two.
+- Saving a number again replaces that number's two pictures, even if the other options differ.
+- Both pictures have A4's proportions, but a solution with many long lines gets a longer page.
