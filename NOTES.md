@@ -34,7 +34,7 @@
 - A line shows one of the best defenses, and not every variation. Among plays that are equally good,
   each side makes the most natural one.
 - A "!" marks a play that's the only one to get the line's result, counting equivalent cards as one,
-  and that isn't the natural one.
+  and that isn't the natural one. A line's opening lead never has one, since the heading judges it.
 - Every suit has at least two cards in the deal. Its high cards run down from the ace, and the rest
   run down to the two.
 - Saving a number again replaces that number's two pictures, even if the other options differ.

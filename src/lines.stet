@@ -1,12 +1,11 @@
 // Plays an ending out to its last trick, with best play on both sides.
 import ./cards { Card, Cards, Seat }
-import ./equals { equals_of }
+import ./equals { are_equals, equals_of }
 import ./instinct { natural_card }
 import ./play { Position, Tricks, is_legal }
-import ./solver { Solver, can_make, is_worth }
+import ./solver { Solver, can_make, equals_play_alike, is_worth }
 
-// A card and the position that it was played in. It's a find if no other card would do, apart from
-// its equals, and instinct would have chosen another.
+// A card and the position that it was played in. A find is shown with a "!".
 pub type Play {
   pub readonly position: Position,
   pub readonly card: Card,
@@ -27,6 +26,34 @@ pub type Line { pub readonly plays: List<Play>, pub readonly tricks: Tricks }
   claim @plays[@plays.size - 1].outcome().won == @tricks
   // After the lead, neither side could have done better at any point.
   claim every each in @plays { is_worth(each.outcome(), @tricks) }
+  // The lead is never marked, and a later play is marked exactly when it deserves to be.
+  claim not @plays[0].is_find
+  claim every at in 1..@plays.size { is_marked_rightly(@plays[at], @tricks) }
+
+// A "!" tells the reader that this is the only card that will do, and not the obvious one. So every
+// card but its equals has to cost a trick, and the card that instinct picks has to be among those.
+spec fn is_marked_rightly(shown: Play, tricks: Int) -> Bool {
+  position = shown.position
+  is_only_card = every other: Card {
+    if is_legal(position, other) and not are_equals(position, position.turn, shown.card, other) {
+      costs_a_trick(position, other, tricks)
+    }
+  }
+
+  instinct_fails = natural_card(position, position.legal_cards()) is some(obvious)
+    and costs_a_trick(position, obvious, tricks)
+  shown.is_find == (is_only_card and instinct_fails)
+}
+
+// Whether this card leaves its own side worse off than if North and South ended with `tricks`.
+spec fn costs_a_trick(position: Position, card: Card, tricks: Int) -> Bool {
+  is_legal(position, card)
+    and if position.turn is :north | :south {
+      not can_make(position.after(card), tricks)
+    } else {
+      can_make(position.after(card), tricks + 1)
+    }
+}
 
 pub fn Line.opening(self) -> Play { @plays[0] }
 
@@ -48,6 +75,7 @@ pub fn play_out(edit solver: Solver, start: Position, lead: Card) -> Line {
     invariant position == plays[plays.size - 1].outcome()
     invariant every at in 1..plays.size { plays[at].position == plays[at - 1].outcome() }
     invariant every each in plays { is_worth(each.outcome(), tricks) }
+    invariant every at in 1..plays.size { is_marked_rightly(plays[at], tricks) }
 
     next = best_play(edit solver, position, tricks)
     position = next.outcome()
@@ -61,11 +89,25 @@ pub fn play_out(edit solver: Solver, start: Position, lead: Card) -> Line {
 fn best_play(edit solver: Solver, position: Position, tricks: Tricks) -> Play {
   proved require is_worth(position, tricks), position.tricks_left > 0
   claim result.position == position and is_worth(result.outcome(), tricks)
+  claim is_marked_rightly(result, tricks)
 
   enough = solver.cards_that_make(position, tricks)
   best = enough.without(solver.cards_that_make(position, tricks + 1))
   card = natural_card(position, best) else panic("some card keeps a position's worth")
-  is_find =
-    best == equals_of(position, card) and natural_card(position, position.legal_cards()) != card
+  prove every each: Card {
+    best.has(each) == (is_legal(position, each) and not costs_a_trick(position, each, tricks))
+  }
+
+  alike = equals_of(position, card)
+  prove every each: Card {
+    if alike.has(each) { best.has(each) }
+  } by {
+    equals_play_alike(position, card, each, tricks)
+    equals_play_alike(position, card, each, tricks + 1)
+  }
+
+  is_find = best.without(alike).is_empty()
+    and natural_card(position, position.legal_cards()) is some(obvious)
+    and not best.has(obvious)
   Play { position, card, is_find }
 }
