@@ -1,8 +1,10 @@
 // Plays an ending out to its last trick, with best play on both sides.
-import ./cards { Card, Cards, Seat }
+part proofs/lines
+
+import ./cards { Card, Cards, Seat, Suit }
 import ./equals { are_equals, equals_of }
 import ./instinct { natural_card }
-import ./play { Position, Tricks, is_legal }
+import ./play { Position, Tricks, is_legal, trick_goes_to_its_winner, wins_trick }
 import ./solver { Solver, can_make, equals_play_alike, is_worth }
 
 // A card and the position that it was played in. A find is shown with a "!".
@@ -19,7 +21,7 @@ pub fn Play.outcome(self) -> Position { @position.after(@card) }
 
 // The play from an opening lead to the end, where North and South have `tricks` tricks.
 pub type Line { pub readonly plays: List<Play>, pub readonly tricks: Tricks }
-  claim @plays.size > 0
+  claim @plays.size > 0 and @plays[0].position.is_start()
   // Each play starts where the one before left off, and the last one ends the deal.
   claim every at in 1..@plays.size { @plays[at].position == @plays[at - 1].outcome() }
   claim @plays[@plays.size - 1].outcome().tricks_left == 0
@@ -61,11 +63,49 @@ pub fn Line.opening(self) -> Play { @plays[0] }
 pub data PlayedTrick { plays: List<Play>, winner: Seat }
 
 pub fn Line.tricks_played(self) -> List<PlayedTrick> {
-  @plays.chunks(4).map(plays => PlayedTrick { plays, winner: plays[3].outcome().turn })
+  // Every play is there, in order, and each trick begins with the card that was led to it.
+  claim result.size == @opening().position.tricks_left and @plays.size == 4 * result.size
+  claim every at, trick in result {
+    trick.plays == @plays[4 * at..4 * at + 4] and trick.plays[0].position.trick is none
+  }
+
+  claim every trick in result { names_its_winner(trick, @opening().position.trump) }
+
+  // A reader who counts North's and South's tricks gets the number in the line's heading.
+  claim result.count(trick => trick.winner is :north | :south) == @tricks
+
+  proof has_a_play_for_each_card(self)
+  var tricks = List<PlayedTrick>()
+  for at in 0..@plays.size / 4 {
+    invariant tricks.size == at
+    invariant every done, trick in tricks {
+      trick.plays == @plays[4 * done..4 * done + 4] and trick.plays[0].position.trick is none
+    }
+
+    invariant every trick in tricks { names_its_winner(trick, @opening().position.trump) }
+    invariant position_after(self, 4 * at).trick is none
+    invariant position_after(self, 4 * at).trump == @opening().position.trump
+    invariant position_after(self, 4 * at).won
+      == tricks.count(trick => trick.winner is :north | :south)
+
+    plays = @plays[4 * at..4 * at + 4]
+    proof four_plays_make_a_trick(plays[0], plays[1], plays[2], plays[3])
+    tricks.push(PlayedTrick { plays, winner: plays[3].outcome().turn })
+  }
+
+  tricks
+}
+
+// The winner is the player of the card that wins by the rules.
+spec fn names_its_winner(trick: PlayedTrick, trump: Suit?) -> Bool {
+  [a, b, c, d] = trick.plays else return false
+  any each in trick.plays {
+    each.seat() == trick.winner and wins_trick(each.card, [a.card, b.card, c.card, d.card], trump)
+  }
 }
 
 pub fn play_out(edit solver: Solver, start: Position, lead: Card) -> Line {
-  proved require is_legal(start, lead)
+  proved require start.is_start(), is_legal(start, lead)
   claim result.opening().position == start and result.opening().card == lead
 
   var position = start.after(lead)

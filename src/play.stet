@@ -126,7 +126,7 @@ pub fn Position.trick_with(self, card: Card) -> Trick {
 }
 
 // The highest trump wins, or if there's none, the highest card of the suit led.
-spec fn wins_trick(card: Card, trick: [Card; 4], trump: Suit?) -> Bool {
+pub spec fn wins_trick(card: Card, trick: [Card; 4], trump: Suit?) -> Bool {
   is_trumped = any each in trick { each.suit == trump }
   (if is_trumped { card.suit == trump } else { card.suit == trick[0].suit })
     and every each in trick { each.suit != card.suit or each.rank <= card.rank }
