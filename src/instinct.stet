@@ -17,6 +17,8 @@ pub fn is_top_winner(position: Position, seat: Seat, card: Card) -> Bool {
 // The card that the player on turn would reach for first. Returns none if there are no options.
 pub fn natural_card(position: Position, options: Cards) -> Card? {
   claim if result is some(card) { options.has(card) } else { options.is_empty() }
+  claim never panics
+  claim terminates
 
   var chosen = try options.first()
   var left = options.minus(chosen)
@@ -24,6 +26,7 @@ pub fn natural_card(position: Position, options: Cards) -> Card? {
 
   var least = reluctance(position, chosen)
   while left.first() is some(card) {
+    decreases left.count()
     invariant options.has(chosen) and every each: Card {
       if left.has(each) { options.has(each) }
     }
