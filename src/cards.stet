@@ -112,6 +112,7 @@ pub fn Cards.last(self) -> Card? {
 
 pub fn Cards.plus(self, added: Card) -> Cards {
   claim every card: Card { result.has(card) == (@has(card) or card == added) }
+  claim if not @has(added) { result.count() == @count() + 1 }
 
   Cards { bits: @bits | bit_of(added) }
 }

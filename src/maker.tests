@@ -15,6 +15,22 @@ test "swaps keep a layout a deal of the size asked for" (seed: Int, size: HandSi
   }
 }
 
+test "each suit has two cards or more, which run down from the ace and down to the two" (
+  seed: Int,
+  size: HandSize,
+) {
+  var rng = random.new(seed)
+  start = Layout.dealt(edit rng, size, none).swapped(edit rng).position()
+  dealt = Seat.all.flat_map(seat => start.hand(seat).list())
+  for suit in Suit.all {
+    ranks = dealt.filter(card => card.suit == suit).map(card => Int(card.rank)).sorted()
+    expect ranks.size >= 2 and ranks.has(14)
+
+    // Only the run of high cards may end above the two.
+    expect ranks.count(rank => rank != 2 and not ranks.has(rank - 1)) <= 1
+  }
+}
+
 test "the model agrees with what's made" {
   trump: Suit? = each(none, some(Suit.hearts))
   posed = make(each(0..4), 4, trump)
