@@ -1,10 +1,12 @@
 // Decides whether a deal is a problem, and works out its solution.
+part proofs/problem
+
 import ./cards { Card, Cards }
 import ./equals { are_equals, equals_of }
 import ./instinct { is_top_winner }
 import ./lines { Line, play_out }
 import ./play { Position, Tricks, is_legal }
-import ./solver { Solver, can_make, is_worth, lower_goal_makes, worth_is_kept }
+import ./solver { Solver, can_make, is_worth, lower_goal_makes, within_reach, worth_is_kept }
 
 // A deal that keeps all of the spec's promises. The key is the winning lead, with its equals.
 pub type Problem {
@@ -21,6 +23,8 @@ pub type Problem {
   claim every a: Card, b: Card {
     if @key.has(a) and @key.has(b) { are_equals(@start, :south, a, b) }
   }
+  // Top winners don't solve it, and the solution doesn't even start with one.
+  claim not can_cash_out(@start, @start, @goal)
   claim every lead: Card {
     if @key.has(lead) { not wins_with_top_winner(@start, @goal, lead) }
   }
@@ -42,7 +46,7 @@ spec fn is_answered(start: Position, defenses: [Line], lead: Card) -> Bool {
 }
 
 // Whether the goal can be made by playing a top winner to the first trick: either this lead is one,
-// or North can play one whatever West does. Cashing winners has to begin in one of those ways.
+// or North can play one whatever West does.
 spec fn wins_with_top_winner(start: Position, goal: Int, lead: Card) -> Bool {
   is_winning_lead(start, goal, lead)
     and (is_top_winner(start, :south, lead) or every second: Card {
@@ -60,6 +64,38 @@ spec fn north_cashes(start: Position, goal: Int, lead: Card, position: Position)
       and (third.suit == lead.suit or third.suit == start.trump)
       and can_make(position.after(third), goal)
   }
+}
+
+// Whether North and South can be sure of the goal by just playing top winners: that is, by taking
+// one trick after another with a card that was a top winner as that trick began. If a trick is
+// under way, `earlier` is where it began.
+spec fn can_cash_out(earlier: Position, position: Position, goal: Int) -> Bool {
+  decreases position.cards_left()
+
+  if position.won >= goal { return true }
+  if position.tricks_left == 0 { return false }
+  began = if position.trick is none { position } else { earlier }
+  if position.turn.is_defender() {
+    every card: Card {
+      if is_legal(position, card) {
+        not ends_the_run(began, position, card) and can_cash_out(began, position.after(card), goal)
+      }
+    }
+  } else {
+    any card: Card {
+      is_legal(position, card)
+        and not ends_the_run(began, position, card)
+        and can_cash_out(began, position.after(card), goal)
+    }
+  }
+}
+
+// Whether this card completes a trick that North and South don't take with a top winner.
+spec fn ends_the_run(began: Position, position: Position, card: Card) -> Bool {
+  trick = position.trick_with(card)
+  is_legal(position, card)
+    and position.after(card).trick is none
+    and (trick.winner.is_defender() or not is_top_winner(began, trick.winner, trick.best))
 }
 
 // Why a deal isn't a problem. `several_leads` has the number of cards that win.
@@ -80,6 +116,8 @@ pub fn pose(start: Position) -> Problem {
   if not are_one_lead(start, key, lead) { fail Flaw.several_leads(key.count()) }
   if any_starts_with_top_winner(edit solver, start, goal, key) { fail Flaw.top_winners }
 
+  prove wrong_leads.first() is some(wrong) and not is_winning_lead(start, goal, wrong)
+  proof cashing_starts_with_a_top_winner(start, goal)
   main_line = play_out(edit solver, start, lead)
   proof worth_is_kept(start, lead, goal, main_line.tricks)
   defenses = defend(edit solver, start, goal, wrong_leads)
