@@ -1,6 +1,9 @@
 import ./cards { Seat, Suit }
-import ./helpers { random_deal }
+import ./helpers {
+  longest_problem, problem_with_long_heading, problem_with_long_key, random_deal, random_problem,
+}
 import ./maker { HandSize }
+import ./page { page_of }
 
 // The names of the cards that are drawn for a seat.
 fn drawn_hand(svg: Str, seat: Seat) -> List<Text> {
@@ -38,4 +41,45 @@ test "the solution sheet raises the key, and shows every card of every line" {
   for at, line in [posed.main_line] + posed.defenses {
     expect labels_in(grids[at]) == line.plays.map(each => "{each.seat().title} {each.card}")
   }
+}
+
+test "the problem sheet is A4, and all of it can be read" (
+  seed: u32,
+  size: HandSize,
+  trump: Suit?,
+) {
+  drawn = page_of(problem_sheet(Int.max_value(), random_deal(seed, size, trump), size - 1))
+  expect drawn.blemishes() == []
+  expect (297.0 * drawn.area.width() / drawn.area.height()).round() == 210.0
+}
+
+test "a short solution is A4, and all of it can be read" (seed: u32, trump: Suit?) {
+  drawn = page_of(solution_sheet(Int.max_value(), random_problem(seed, 4, trump)))
+  expect drawn.blemishes() == []
+  expect (297.0 * drawn.area.width() / drawn.area.height()).round() == 210.0
+}
+
+test "a long solution gets a longer page, and loses nothing" {
+  drawn = page_of(solution_sheet(5, longest_problem()))
+  expect drawn.blemishes() == []
+  expect drawn.area.height() > drawn.area.width() * 297.0 / 210.0
+}
+
+test "a long run of equals fits, as the answer or as a wrong lead" {
+  posed = if each(true, false) { problem_with_long_key() } else { problem_with_long_heading() }
+  drawn = page_of(solution_sheet(1, posed))
+  expect drawn.marks.any(mark => (mark.words() else "").contains("♠8, ♠7, ♠6, ♠5, ♠4, ♠3 or ♠2"))
+  expect drawn.blemishes() == []
+}
+
+test "a mark that can't be read is noticed" {
+  svg = problem_sheet(1, random_deal(1, 4, none), 3)
+  (from, to, blemish) = each(
+    (`y="1146"`, `y="1190"`, "is off the page"),
+    (`y="1146"`, `y="1125"`, "is under"),
+    (`y="922"`, `y="870"`, "crosses an edge"),
+    (`font-size="16"`, `font-size="5"`, "is too small"),
+    (`fill="#fff"`, `fill="#222"`, "is too faint"),
+  )
+  expect page_of(svg.replace(from, to)).blemishes().any(found => found.contains(blemish))
 }
