@@ -1,9 +1,11 @@
-import ./cards { Seat, Suit }
+import ./cards { Card, Seat, Suit }
 import ./helpers {
-  longest_problem, problem_with_long_heading, problem_with_long_key, random_deal, random_problem,
+  deal_of, longest_problem, problem_with_long_heading, problem_with_long_key, random_deal,
+  random_problem,
 }
 import ./maker { HandSize }
-import ./page { page_of }
+import ./page { Page, page_of }
+import ./reader { DrawnCard, DrawnHand, Side, captions_on, table_on }
 
 // The names of the cards that are drawn for a seat.
 fn drawn_hand(svg: Str, seat: Seat) -> List<Text> {
@@ -82,4 +84,66 @@ test "a mark that can't be read is noticed" {
     (`fill="#fff"`, `fill="#222"`, "is too faint"),
   )
   expect page_of(svg.replace(from, to)).blemishes().any(found => found.contains(blemish))
+}
+
+// Play goes clockwise from South, who sits at the bottom.
+table seat_at(side: Side) -> (Seat, Str) {
+  :bottom => (:south, "South leads")
+  :left   => (:west, "West")
+  :top    => (:north, "North")
+  :right  => (:east, "East")
+}
+
+// The table has to show this deal, with only the `key` standing out.
+fn check_table(drawn: Page, start: Position, key: Cards) {
+  shown = table_on(drawn)
+  expect shown.trump == start.trump
+  expect shown.marker_words == if start.trump is none { "NO trumps" } else { "trumps" }
+  expect shown.hands == Side.all.map(side => {
+    (seat, name) = seat_at(side)
+    cards = start.hand(seat)
+      .list()
+      .map(card => DrawnCard { card, is_raised: key.has(card), is_tinted: key.has(card) })
+    DrawnHand { name, side, cards }
+  })
+}
+
+test "the problem's table is drawn as it was dealt" (seed: u32, size: HandSize, trump: Suit?) {
+  start = random_deal(seed, size, trump)
+  check_table(page_of(problem_sheet(12, start, 3)), start, Cards.empty())
+}
+
+test "each card of the pack, and each choice of trumps, is drawn as itself" {
+  trump: Suit? = each(none, :spades, :hearts, :diamonds, :clubs)
+  ranks = each("AKQJT98", "765432")
+  start = deal_of(
+    "SHDC".chars.map(suit => ranks.chars.map(rank => "{suit}{rank}").join(" ")).join("/"),
+    trump,
+  )
+  check_table(page_of(problem_sheet(12, start, 3)), start, Cards.empty())
+}
+
+test "the solution's table is the same deal, with just the key raised" (seed: u32, trump: Suit?) {
+  posed = random_problem(seed, 4, trump)
+  check_table(page_of(solution_sheet(12, posed)), posed.start, posed.key)
+}
+
+test "all of a key's equals are raised" {
+  posed = problem_with_long_key()
+  check_table(page_of(solution_sheet(12, posed)), posed.start, posed.key)
+}
+
+test "the problem sheet sets the task, and says nothing else" (seed: u32) {
+  drawn = page_of(problem_sheet(12, random_deal(seed, 5, :diamonds), 4))
+  expect drawn.title == "Win the Last Tricks, No. 12"
+  expect captions_on(drawn) == [
+    "Win the Last Tricks",
+    "Problem No. 12",
+    "Diamonds are trumps.",
+    "South leads. North and South must win 4 of the 5 tricks against any defense.",
+    "Only one lead succeeds. Which?",
+    "Play goes clockwise, and everyone sees all the cards. Follow suit if you can.",
+    "The highest trump wins, or else the highest card of the suit led. The winner leads next.",
+    "Neighboring cards in one hand, such as a king and queen, count as one lead.",
+  ]
 }
