@@ -1,7 +1,7 @@
 // Reads a sheet as a club member would, by what's painted and where it is.
 import ./cards { Card, Suit }
 import ./helpers { card_of }
-import ./page { Area, Mark, Page, channels }
+import ./page { Area, Mark, Page, Shape, channels }
 
 // `is_raised` and `is_tinted` are the ways in which a card can stand out from its hand.
 pub data DrawnCard { card: Card, is_raised: Bool, is_tinted: Bool }
@@ -129,4 +129,106 @@ pub fn captions_on(drawn: Page) -> List<Text> {
   words_in(
     drawn.marks.filter(mark => not table_area.holds(mark.area)).sorted_by(mark => mark.area.y())
   )
+}
+
+// `column` is the name above the card, and `shade` is what the legend says that its shading means.
+pub data DrawnPlay { column: Text, card: Card, has_arrow: Bool, shade: Text?, is_marked: Bool }
+
+// Each row runs from left to right.
+pub data DrawnGrid { heading: Text, rows: List<List<DrawnPlay>> }
+
+// The words just to the right of a mark.
+fn words_beside(drawn: Page, area: Area) -> Text {
+  drawn.marks
+      .filter(
+        mark => mark.shape is :words(_)
+          and is_level_with(mark, area)
+          and mark.area.left >= area.right
+      )
+      .min_by(mark => mark.area.left)
+      ?.words()
+    else panic("the legend doesn't explain a mark")
+}
+
+fn is_level_with(mark: Mark, area: Area) -> Bool { mark.area.top < area.y() < mark.area.bottom }
+
+// The legend is the lowest row on the page.
+fn legend_marks(drawn: Page) -> List<Mark> {
+  lowest = drawn.marks.max_by(mark => mark.area.top) else panic("the page is empty")
+  drawn.marks.filter(mark => is_level_with(mark, lowest.area) and mark.area != drawn.area)
+}
+
+pub fn legend_on(drawn: Page) -> List<(Shape, Text)> {
+  legend_marks(drawn)
+    .filter(mark => (mark.words() else "!") == "!")
+    .map(mark => (mark.shape, words_beside(drawn, mark.area)))
+}
+
+fn meaning_of_shade(drawn: Page, color: Str) -> Text {
+  [sample] = legend_marks(drawn).filter(mark => mark.shape is :panel and mark.color == color)
+    else panic("the legend doesn't show this shade once")
+  words_beside(drawn, sample.area)
+}
+
+fn play_shown(drawn: Page, column: Str, cell: [Mark]) -> DrawnPlay {
+  [words] = words_in(cell) else panic("a cell doesn't show one rank")
+  DrawnPlay {
+    column,
+    card: card_shown(words.trim_suffix("!"), cell),
+    has_arrow: cell.any(mark => mark.shape is :arrow),
+    shade: cell
+      .last_where(mark => mark.shape is :panel)
+      .map(mark => meaning_of_shade(drawn, mark.color)),
+    is_marked: words.ends_with("!"),
+  }
+}
+
+// Every mark in a row has to lie within one column.
+fn row_shown(drawn: Page, names: [Mark], row: [Mark]) -> List<DrawnPlay> {
+  reach = (names[1].area.x() - names[0].area.x()) / 2.0 + 0.01
+  cells = names.map(
+    name => row.filter(
+      mark => name.area.x() - reach <= mark.area.left and mark.area.right <= name.area.x() + reach
+    )
+  )
+  if cells.sum(cell => cell.size) != row.size { panic("a mark is between columns") }
+  List.filled_by(names.size, at => play_shown(drawn, words_in(names)[at], cells[at]))
+}
+
+// A grid has a heading above a rule, then its columns' names, and then rows that count up from 1.
+fn grid_at(drawn: Page, rule: Area) -> DrawnGrid {
+  strip =
+    drawn.marks.filter(mark => rule.left <= mark.area.left and mark.area.right <= rule.right + 0.01)
+  heading = strip
+      .filter(mark => mark.area.bottom <= rule.top)
+      .max_by(mark => mark.area.bottom)
+      ?.words()
+    else panic("a grid has no heading")
+
+  var below = strip.filter(mark => mark.area.top >= rule.bottom).sorted_by(mark => mark.area.y())
+  names = take_row(edit below)
+  var rows = List<List<DrawnPlay>>()
+  while not below.is_empty() {
+    row = take_row(edit below)
+    if row[0].words() != "{rows.size + 1}" { break }
+    rows.push(row_shown(drawn, names, row[1..]))
+  }
+
+  DrawnGrid { heading, rows }
+}
+
+// Removes the marks that are level with the first, and returns them from left to right.
+fn take_row(edit marks: List<Mark>) -> List<Mark> {
+  first = marks[0].area
+  row = marks.filter(mark => is_level_with(mark, first))
+  marks.retain(mark => not is_level_with(mark, first))
+  row.sorted_by(mark => mark.area.left)
+}
+
+// The grids, in reading order.
+pub fn grids_on(drawn: Page) -> List<DrawnGrid> {
+  drawn.marks
+    .filter(mark => mark.shape is :panel and mark.area.height() < 2.0)
+    .sorted_by(rule => (rule.area.top, rule.area.left))
+    .map(rule => grid_at(drawn, rule.area))
 }

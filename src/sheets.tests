@@ -4,8 +4,12 @@ import ./helpers {
   random_problem,
 }
 import ./maker { HandSize }
+import ./lines { Line }
+import ./model
 import ./page { Page, page_of }
-import ./reader { DrawnCard, DrawnHand, Side, captions_on, table_on }
+import ./reader {
+  DrawnCard, DrawnHand, DrawnPlay, Side, captions_on, grids_on, legend_on, table_on,
+}
 
 // The names of the cards that are drawn for a seat.
 fn drawn_hand(svg: Str, seat: Seat) -> List<Text> {
@@ -145,5 +149,69 @@ test "the problem sheet sets the task, and says nothing else" (seed: u32) {
     "Play goes clockwise, and everyone sees all the cards. Follow suit if you can.",
     "The highest trump wins, or else the highest card of the suit led. The winner leads next.",
     "Neighboring cards in one hand, such as a king and queen, count as one lead.",
+  ]
+}
+
+// The rows that should be drawn for a line. The model says who played each card, who led and who
+// won.
+fn expected_rows(start: Position, line: Line) -> List<List<DrawnPlay>> {
+  var table = model.table_of(start), rows = List<List<DrawnPlay>>()
+  for plays in line.plays.chunks(4) {
+    leader = table.turn()
+    for each in plays { table = table.after(each.card) }
+    winner = table.turn()
+    shade = if winner % 2 == 0 { "won by North or South" } else { "won by East or West" }
+    rows.push(List.filled_by(4, seat => {
+      each = plays[(seat - leader + 4) % 4]
+      DrawnPlay {
+        column: ["South", "West", "North", "East"][seat],
+        card: each.card,
+        has_arrow: seat == leader,
+        shade: if seat == winner { shade } else { none },
+        is_marked: each.is_find,
+      }
+    }))
+  }
+
+  rows
+}
+
+fn check_grids(posed: Problem) {
+  grids = grids_on(page_of(solution_sheet(12, posed)))
+  expect grids.map(grid => grid.rows)
+    == ([posed.main_line] + posed.defenses).map(line => expected_rows(posed.start, line))
+  expect grids.map(grid => grid.heading)
+    == [wording.main_line_heading(posed)]
+      + posed.defenses.map(line => wording.defense_heading(line))
+}
+
+test "each line's grid has its heading, cards, arrows and shading" (seed: u32, trump: Suit?) {
+  check_grids(random_problem(seed, 4, trump))
+}
+
+test "so does each grid of the longest solution, in which some plays are marked" {
+  posed = longest_problem()
+  expect posed.defenses.size == 7 and posed.main_line.plays.any(each => each.is_find)
+  check_grids(posed)
+}
+
+test "the solution sheet gives the answer, the reasons, the task and the legend" {
+  drawn = page_of(solution_sheet(5, longest_problem()))
+  captions = captions_on(drawn)
+  expect captions[..4] == [
+    "Win the Last Tricks, No. 5: the solution",
+    "Lead the ♥3!",
+    "East is handed the lead before South has cashed a winner.",
+    "North has to throw away the ♦A, a top winner.",
+  ]
+  expect captions.has(
+    "There are no trumps. South leads. North and South must win 5 of the 8 tricks against any defense."
+  )
+  expect captions.has("The defense to each wrong lead")
+  expect legend_on(drawn) == [
+    (:arrow, "led"),
+    (:panel, "won by North or South"),
+    (:panel, "won by East or West"),
+    (:words("!"), "the only card that will do, and not the obvious one"),
   ]
 }
