@@ -96,10 +96,10 @@ pub fn Line.tricks_played(self) -> List<PlayedTrick> {
   tricks
 }
 
-// The winner is the player of the card that wins by the rules.
+// The winner is the player of the card that wins by the rules, and leads next.
 spec fn names_its_winner(trick: PlayedTrick, trump: Suit?) -> Bool {
   [a, b, c, d] = trick.plays else return false
-  any each in trick.plays {
+  trick.winner == d.outcome().turn and any each in trick.plays {
     each.seat() == trick.winner and wins_trick(each.card, [a.card, b.card, c.card, d.card], trump)
   }
 }

@@ -2,6 +2,7 @@
 import ./cards { Card, Seat }
 import ./instinct { is_top_winner, natural_card }
 import ./lines { Line, Play }
+import ./play { Position }
 import ./problem { Problem }
 
 // Something in the main line that goes against a player's habits.
@@ -11,6 +12,40 @@ pub type Twist =
   | duck(winner: Card)  // North could play a top winner, but lets the defenders have the trick.
   | lost_lead(to: Seat)  // South gives up the first trick, with a top winner in another suit.
   | jettison(seat: Seat, winner: Card)  // A top winner has to be thrown away.
+
+// What the solution's sentence about a twist tells the reader.
+spec fn really_happens(twist: Twist, line: Line) -> Bool {
+  [first, _, third, fourth, ..] = line.plays else return false
+  (start, lead) = (first.position, first.card)
+  next_leader = fourth.outcome().turn
+  is_lost = next_leader is :west | :east
+  match twist {
+    :underlead(winner) =>
+      holds_winner(start, :south, winner) and winner.suit == lead.suit and winner.rank > lead.rank
+    :sacrifice(lower) => is_lost
+      and start.hand(:south).has(lower)
+      and lower.suit == lead.suit
+      and lower.rank < lead.rank
+    :duck(winner) => is_lost
+      and holds_winner(start, :north, winner)
+      and winner.suit == lead.suit
+      and winner != third.card
+    :lost_lead(seat) => is_lost
+      and seat == next_leader
+      and any kept: Card { holds_winner(start, :south, kept) and kept.suit != lead.suit }
+    :jettison(seat, winner) => seat is :north | :south and any each in line.plays {
+      each.seat() == seat
+        and each.card == winner
+        and each.is_find
+        and holds_winner(each.position, seat, winner)
+        and each.position.trick_with(winner).winner != seat
+    }
+  }
+}
+
+spec fn holds_winner(position: Position, seat: Seat, card: Card) -> Bool {
+  position.hand(seat).has(card) and is_top_winner(position, seat, card)
+}
 
 table twist_points(twist: Twist) -> Int {
   :underlead(_)   => 3
@@ -24,6 +59,8 @@ fn twist_score(line: Line) -> Int { twists_of(line).sum(twist => twist_points(tw
 
 // What's odd about the first trick.
 fn opening_twists(line: Line) -> List<Twist> {
+  claim every twist in result { really_happens(twist, line) }
+
   start = line.opening().position
   lead = line.opening().card
   south = start.hand(:south)
@@ -34,6 +71,7 @@ fn opening_twists(line: Line) -> List<Twist> {
   }
 
   trick = line.tricks_played()[0]
+  prove trick.winner == line.plays[3].outcome().turn and trick.plays[2] == line.plays[2]
   if not trick.winner.is_defender() { return twists }
 
   if south.in_suit(lead.suit).first() is some(lowest) and lowest != lead {
@@ -41,6 +79,9 @@ fn opening_twists(line: Line) -> List<Twist> {
   }
 
   third = trick.plays[2]
+  prove line.plays[1].position == start.after(lead) and line.plays[1].seat() == :west
+  prove third.position == line.plays[1].outcome()
+  prove third.position.hand(:north) == start.hand(:north)
   if third.position.hand(:north).in_suit(lead.suit).last() is some(highest)
       and not is_top_winner(start, :north, third.card)
       and is_top_winner(start, :north, highest)
@@ -54,8 +95,12 @@ fn opening_twists(line: Line) -> List<Twist> {
 
 // The first trick's twists, and then each winner that's thrown away.
 pub fn twists_of(line: Line) -> List<Twist> {
+  claim every twist in result { really_happens(twist, line) }
+
   var twists = opening_twists(line)
   for each in line.plays {
+    invariant every twist in twists { really_happens(twist, line) }
+
     if is_jettison(each) { twists.push(:jettison(each.seat(), each.card)) }
   }
 
