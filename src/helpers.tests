@@ -18,6 +18,19 @@ pub fn cards_of(text: Str) -> Cards {
   read_cards
 }
 
+// Finds the cards in a sentence such as "Lead the ♠J or ♠10!".
+pub fn cards_named(sentence: Str) -> List<Card> {
+  var found = List<Card>()
+  for word in sentence.words() {
+    for (symbol, letter) in [("♠", "S"), ("♥", "H"), ("♦", "D"), ("♣", "C")] {
+      rank = word.strip_prefix(symbol) else continue
+      found.push(card_of(letter + rank.replace("10", "T")))
+    }
+  }
+
+  found
+}
+
 // Reads South's, West's, North's and East's hands, with a slash between them.
 pub fn deal_of(text: Str, trump: Suit? = none) -> Position {
   hands = text.split('/').map(hand => cards_of(hand))

@@ -1,4 +1,7 @@
-import ./helpers { deal_of }
+import ./cards { Card, Seat }
+import ./helpers { cards_named, deal_of, longest_problem, random_deal, random_problem }
+import ./maker { HandSize }
+import ./model
 
 test "a throw-in, from the diagram to the last defense" {
   posed = problem.pose(deal_of("SA SQ H2 / SK SJ HA / S3 S2 HT / S5 S4 H4"))
@@ -54,4 +57,59 @@ test "equals are named together" {
   posed = problem.pose(deal_of("S3 S2 H3 H2 / SK S4 D3 D2 / SA SQ D5 D4 / HA HK DA DK"))
   expect solution_text(posed).starts_with("Solution: Lead the ♠3 or ♠2!\n")
   expect solution_text(posed).contains("\n♥3 or ♥2? No tricks\n")
+}
+
+// Reads the four rows that are lined up under a seat's name.
+fn printed_hand(text: Str, name: Str) -> List<Card> {
+  rows = text.lines()
+  top = rows.find_where(row => row.words().has(name)) else panic("the seat isn't named")
+  column = rows[top].cut_text(name).0.char_count()
+  rows[top + 1..top + 5].flat_map(row => {
+    words =
+      row.char_list()[column..].map(letter => "{letter}").join("").cut_text("  ").0.words().list()
+    words[1..].filter(rank => rank != "-").flat_map(rank => cards_named(words[0] + rank))
+  })
+}
+
+test "each hand is printed under its own name" (seed: u32, size: HandSize) {
+  start = random_deal(seed, size, none)
+  text = problem_text(1, start, 3)
+  expect ["South", "West", "North", "East"].map(name => printed_hand(text, name))
+    == Seat.all.map(seat => start.hand(seat).list())
+}
+
+// Has the model play each line's printed cards, and say who plays them and who wins.
+fn check_lines(posed: Problem) {
+  paragraphs = solution_text(posed).split_text("\n\n").list()
+  expect paragraphs.size == posed.defenses.size + 3
+  for at, line in [posed.main_line] + posed.defenses {
+    rows = paragraphs[at + 1].lines()
+    expect rows[0]
+      == if at == 0 { wording.main_line_heading(posed) } else { wording.defense_heading(line) }
+
+    var table = model.table_of(posed.start), printed = List<(Card, Bool)>()
+    for number, row in rows[1..] {
+      words = row.words().list()
+      expect words.size == 11 and words[0] == "{number + 1}."
+      for place in [1, 3, 5, 7] {
+        card = cards_named(words[place + 1])[0]
+        expect words[place] == ["S", "W", "N", "E"][table.turn()] and table.choices().has(card)
+        printed.push((card, words[place + 1].ends_with("!")))
+        table = table.after(card)
+      }
+
+      expect row.ends_with(" {["South", "West", "North", "East"][table.turn()]} wins")
+    }
+
+    expect printed == line.plays.map(each => (each.card, each.is_find))
+    expect table.won == line.tricks
+  }
+}
+
+test "the printed lines can be played" (seed: u32, trump: Suit?) {
+  check_lines(random_problem(seed, 4, trump))
+}
+
+test "so can the longest solution's, in which some plays are marked" {
+  check_lines(longest_problem())
 }
