@@ -14,6 +14,19 @@ test "it prints the problem that was asked for, and then the solution" with scen
   })
 }
 
+test "--trumps gives the suit that it names" with scenarios {
+  (option, sentence) = each(
+    ("notrump", "There are no trumps."),
+    ("spades", "Spades are trumps."),
+    ("hearts", "Hearts are trumps."),
+    ("diamonds", "Diamonds are trumps."),
+    ("clubs", "Clubs are trumps."),
+  )
+  with_tool(() => {
+    expect run_command("-n 3 -c 4 -t {option}").stdout.lines().has(sentence)
+  })
+}
+
 test "a problem that was made at random can be made again from its number" with scenarios {
   with_tool(() => {
     first = run_command("-c 4").stdout
@@ -33,6 +46,25 @@ test "--out saves the pictures, and keeps those of other problems" with scenario
     expect run_command("-n 4 -c 4 -t notrump --out club/board").exit_code == 0
     expect read_file("club/board/problem-3.svg") == sheets.problem_sheet(3, posed.start, posed.goal)
     expect read_file("club/board/solution-3.svg") == sheets.solution_sheet(3, posed)
+  })
+}
+
+test "saving a number again replaces both of its pictures" with scenarios {
+  posed = maker.make(3, 4, :hearts)
+  with_tool(() => {
+    expect run_command("-n 3 -c 4 -t notrump --out board").exit_code == 0
+    expect run_command("-n 3 -c 4 -t hearts --out board").exit_code == 0
+    expect read_file("board/problem-3.svg") == sheets.problem_sheet(3, posed.start, posed.goal)
+    expect read_file("board/solution-3.svg") == sheets.solution_sheet(3, posed)
+  })
+}
+
+test "a problem isn't saved if its solution can't be" with scenarios {
+  with_tool(() => {
+    write_file("board/solution-3.svg/note", "a folder is in the way")
+    run = run_command("-n 3 -c 4 --out board")
+    expect (run.exit_code, run.stdout) == (1, "")
+    expect read_file("board/problem-3.svg") is none
   })
 }
 

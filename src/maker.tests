@@ -1,3 +1,4 @@
+import ./helpers { deal_of }
 import ./model
 
 test "equals get neighboring ranks" {
@@ -46,4 +47,18 @@ test "the model agrees with what's made" {
 test "a seed repeats its problem, and another seed gives another" {
   expect make(1, 4, none).start == make(1, 4, none).start
   expect make(1, 4, none).start != make(2, 4, none).start
+}
+
+// A club may make a problem again a week later to get its solution, so change these only on
+// purpose.
+test "a number keeps its deal from one version to the next" {
+  expect make(1, 4, none).start == deal_of("SA S2 HA C2 / SK S3 HK CK / SQ H2 DA D3 / DK DQ D2 CA")
+  expect make(3, 4, :diamonds).start
+    == deal_of("H3 D2 CK C4 / SA S2 CA C2 / SK HQ DA C3 / HA HK H2 CQ", :diamonds)
+}
+
+test "the first trick has a twist, and losing the lead isn't the only one" {
+  twists = surprise.twists_of(make(each(1..=6), 4, none).main_line)
+  expect twists[0] is not :jettison(_, _)
+  expect twists.any(twist => twist is not :lost_lead(_))
 }

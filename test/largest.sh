@@ -12,3 +12,13 @@ lines=$(grep -c '^  8\. ' printed)
 [ "$(grep -c aria-label board/solution-2.svg)" = $((32 + 32 * lines)) ]
 [ "$(tail -n 1 board/problem-2.svg)" = '</svg>' ]
 [ "$(tail -n 1 board/solution-2.svg)" = '</svg>' ]
+
+# The Stet tests look closely at this problem's pictures, as `longest_problem`. Its seven defenses
+# need more than a page of A4, so the lowest thing that's placed, the legend, has to be on the page.
+"$PROGRAM" --number 5 --cards 8 --out board > printed
+grep -q '^Solution: Lead the ♥3!' printed
+[ "$(grep -c '^  8\. ' printed)" = 8 ]
+height=$(sed -n '1s/.* height="\([0-9]*\)".*/\1/p' board/solution-5.svg)
+lowest=$(sed -n 's/^<g transform="translate([0-9]* \([0-9]*\)).*/\1/p' board/solution-5.svg | sort -n | tail -n 1)
+[ "$lowest" -gt 1188 ]
+[ "$height" -gt $((lowest + 22)) ]

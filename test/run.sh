@@ -13,3 +13,9 @@ code=0
 "$PROGRAM" --cards 9 2> err || code=$?
 [ "$code" = 2 ]
 grep -q 'from 4 to 8' err
+
+# Hands have five cards unless you ask, and each size that you can ask for is the one that you get.
+grep -q ' 5 tricks against' first
+for cards in 4 6 7; do
+  "$PROGRAM" --number 2 --cards "$cards" | grep " $cards tricks against" > /dev/null
+done
