@@ -195,6 +195,8 @@ test "so does each grid of the longest solution, in which some plays are marked"
   check_grids(posed)
 }
 
+test "the longest heading stays above its own grid" { check_grids(problem_with_long_heading()) }
+
 test "the solution sheet gives the answer, the reasons, the task and the legend" {
   drawn = page_of(solution_sheet(5, longest_problem()))
   captions = captions_on(drawn)

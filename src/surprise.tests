@@ -19,6 +19,13 @@ test "North ducks, to keep the ace as an entry to the long suit" {
     == [:duck(card_of("SA")), :lost_lead(:west)]
 }
 
+test "losing the lead is enough of a twist if North ducks to do it" {
+  var solver = Solver.new()
+  start = deal_of("S3 S2 H2 H3 HA / SK SQ H4 H5 H6 / SA S6 S5 S4 H7 / H8 H9 HT HJ HQ")
+  expect twist_score(lines.play_out(edit solver, start, card_of("S2"))) >= least_twist_score
+  expect twist_points(:lost_lead(:west)) < least_twist_score
+}
+
 test "a plain finesse isn't surprising" {
   finesse = problem.pose(deal_of("S3 S2 H3 H2 / SK S4 D3 D2 / SA SQ D5 D4 / HA HK DA DK"))
   expect twists_of(finesse.main_line).is_empty()
