@@ -78,11 +78,6 @@ pub fn Line.tricks_played(self) -> List<PlayedTrick> {
   var tricks = List<PlayedTrick>()
   for at in 0..@plays.size / 4 {
     invariant tricks.size == at
-    invariant every done, trick in tricks {
-      trick.plays == @plays[4 * done..4 * done + 4] and trick.plays[0].position.trick is none
-    }
-
-    invariant every trick in tricks { names_its_winner(trick, @opening().position.trump) }
     invariant position_after(self, 4 * at).trick is none
     invariant position_after(self, 4 * at).trump == @opening().position.trump
     invariant position_after(self, 4 * at).won

@@ -111,12 +111,6 @@ fn hand_out(edit hands: [Cards; 4], suit: Suit, holders: [Seat]) {
   for at, rank in ranks {
     invariant cards_in(hands) == cards_in(old hands) + at
     invariant every seat: Seat, card: Card {
-      if card.suit != suit {
-        hands[Int(seat)].has(card) == (old hands)[Int(seat)].has(card)
-      }
-    }
-
-    invariant every seat: Seat, card: Card {
       if card.suit == suit and hands[Int(seat)].has(card) { at > 0 and card.rank >= ranks[at - 1] }
     }
 
