@@ -19,6 +19,8 @@
 6. The main line wins the promised tricks, and every wrong lead comes with a defense that beats it,
    whatever North and South try.
 7. The sheet for the notice board shows the deal that was solved, and doesn't give the answer away.
+8. The solution shows every line in full, with each card under its player and each trick's real
+   leader and winner.
 
 ## Other rules
 - South always leads, and plays with North. The goal is the most tricks that they can be sure of, and
@@ -37,5 +39,6 @@
   and that isn't the natural one. A line's opening lead never has one, since the heading judges it.
 - Every suit has at least two cards in the deal. Its high cards run down from the ace, and the rest
   run down to the two.
-- Saving a number again replaces that number's two pictures, even if the other options differ.
+- Saving a number again replaces that number's two pictures, even if the other options differ. The
+  solution is saved first, so a run that fails may leave a new solution beside an old problem.
 - Both pictures have A4's proportions, but a solution with many long lines gets a longer page.

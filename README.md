@@ -27,25 +27,51 @@ for a wrong option, and with 1 if it can't save the pictures.
 ## What's proved
 
 For every problem that it makes:
-- The hands are the same size, and no card is in two of them.
+- Each hand has the number of cards that was asked for, and no card is in two of them. The trumps
+  are those that were asked for.
 - Every play in a line is a card that the player holds, and follows suit when it can. The highest
   trump wins, or else the highest card of the suit led, and its player leads next.
 - North and South can win the promised tricks against any defense, and can't be sure of one more.
+  That's more than half of the tricks.
 - The lead in the solution does that, and no other lead does, counting equivalent neighboring cards
-  as one. Such cards always lead to the same result.
-- The goal can't be made by leading a top winner, or by a lead on which North plays a top winner
-  whatever West does. Any run of top winners would have to start in one of those ways.
+  as one. Such cards always lead to the same result. The obvious lead fails.
+- The goal can't be forced by taking one trick after another with top winners. Nor can it be made by
+  leading a top winner, or by a lead on which North plays one, to follow suit or to ruff, whatever
+  West does.
 - The main line ends with exactly the promised tricks. There's a defense to every wrong lead, which
   ends with fewer. After the lead, neither side could have done better at any point of a line.
+- When a line is split into tricks, every play is there in order, and each trick names its real
+  winner. North's and South's tricks add up to the line's result.
+- After the lead, a play gets a "!" exactly when every card but its equals would cost its side a
+  trick, and the obvious card is one of those.
+- Each twist that the solution names, such as a duck or a winner that's thrown away, happens in the
+  main line.
+
+The proofs start after the options are read, and stop before the problem is put into words or drawn.
+"Obvious" means the legal card that src/instinct.stet picks, which is a guess about how people play.
+
+## What's checked on every run
+
+- A problem has to reach the score for surprise before it's accepted.
+- A deal whose hands differ in size or share a card would stop the program, and not be shown.
 
 ## What's only tested
 
-- That the text and the pictures show the deal and the lines that were proved, and that the problem's
-  picture doesn't single out the answer.
-- That the search ends, with hands of the size that was asked for. It has no time limit.
-- The score for surprise, the sentences that explain it, and which plays get a "!". Each problem is
-  checked against that score before it's accepted.
-- The options, and saving the files.
+- **The pictures.** The tests work out what each SVG paints and where (src/page.tests), and read it
+  as a club member would (src/reader.tests), without its hidden labels. They check:
+  - each hand's place, name, ranks and suits, and the trump marker;
+  - that the solution raises just the winning lead, and that the problem singles out no card and
+    says nothing but the task and the rules;
+  - each grid's heading, columns, arrows, shading and "!"s, and the legend;
+  - that nothing is off the page, and no word or suit is covered, tiny or faint.
 
-The tests also compare the solver, the lines and the rule about top winners with a slow, separate
-card player (src/model.tests).
+  They use no browser. The widths of letters are estimates for Times, and the suits' shapes are
+  compared with copies that were checked by eye.
+- **The text.** Its hands, lines, headings and sentences are read back in the same way.
+- That the search ends. It has no time limit.
+- That every suit has two cards or more, and which ranks they get.
+- Which card is the obvious one, the score for surprise, and that no twist goes unnoticed.
+- The options, saving the files, and that a number gives the same problem again.
+
+The tests also compare the solver, the lines, the rule about top winners and what's printed and
+drawn with a slow, separate card player (src/model.tests).
