@@ -1,5 +1,7 @@
 // These tests run the real main on a simulated machine.
 import server/scenarios { read_file, run_command, start_command, write_file }
+import ./page { page_of }
+import ./reader { captions_on }
 
 fn with_tool(scene: fn()) { scenarios.run(main, autostart: false, scene) }
 
@@ -90,5 +92,106 @@ test "a reader that goes away ends the tool with 141" with scenarios {
     process = start_command("-n 3 -c 4")
     process.close_output()
     expect process.wait_for_exit(1m) == 141
+  })
+}
+
+// What a run prints from the answer down to the main line.
+fn solution_in(printed: Str) -> List<Str> {
+  from_answer = printed.cut_text("Solution: ").1 else panic("there's no solution")
+  from_answer.cut_text("\n\n").0.lines()
+}
+
+test "a card that falls under an opponent's higher one isn't called a top winner" with scenarios {
+  (options, solution) = each(
+    (
+      "--number 146",
+      """
+        Lead the ♣K or ♣Q!
+        South gives up the ♣Q and keeps the ♣3.
+        South has to play the ♣3 under East's ♣4.
+        """,
+    ),
+    (
+      "--number 4 --out board",
+      """
+        Lead the ♥2!
+        West is handed the lead before South has cashed a winner.
+        North has to play the ♥K under West's ♥A.
+        """,
+    ),
+    (
+      "--number 114",
+      """
+        Lead the ♥K or ♥Q!
+        South gives up the ♥Q and keeps the ♥3.
+        North has to play the ♦K under West's ♦A.
+        """,
+    ),
+    (
+      "--number 463",
+      """
+        Lead the ♥K!
+        East is handed the lead before South has cashed a winner.
+        South has to play the ♠K under East's ♠A.
+        North has to play the ♠Q under East's ♠A.
+        """,
+    ),
+    (
+      "--number 59 --cards 4",
+      """
+        Lead the ♥K or ♥Q!
+        South gives up the ♥Q and keeps the ♥2.
+        South has to play the ♥2 under East's ♥3.
+        """,
+    ),
+  )
+  with_tool(() => {
+    run = run_command(options)
+    expect run.exit_code == 0
+    expect solution_in(run.stdout) == solution.lines()
+  })
+}
+
+test "a winner is thrown away under partner's card, as a discard, or after a ruff" with scenarios {
+  (options, solution) = each(
+    (
+      "--number 108",
+      """
+        Lead the ♥3 or ♥2!
+        East is handed the lead before South has cashed a winner.
+        North has to throw away the ♠Q, a top winner.
+        """,
+    ),
+    (
+      "--number 458",
+      """
+        Lead the ♣2!
+        East is handed the lead before South has cashed a winner.
+        North has to throw away the ♦K, a top winner.
+        """,
+    ),
+    (
+      "--number 177",
+      """
+        Lead the ♣3!
+        East is handed the lead before South has cashed a winner.
+        North has to throw away the ♥A, a top winner.
+        """,
+    ),
+  )
+  with_tool(() => {
+    run = run_command(options)
+    expect run.exit_code == 0
+    expect solution_in(run.stdout) == solution.lines()
+  })
+}
+
+test "the saved solution says which card the king falls under, as the text does" with scenarios {
+  with_tool(() => {
+    printed = run_command("--number 4 --out board").stdout
+    drawn = page_of(read_file("board/solution-4.svg") else panic("it wasn't saved"))
+    expect captions_on(drawn).has("North has to play the ♥K under West's ♥A.")
+    expect captions_on(drawn)[1..4] == solution_in(printed).map(sentence => "{sentence}")
+    expect drawn.blemishes() == []
   })
 }
