@@ -24,13 +24,23 @@ pub fn Table.after(self, card: Card) -> Table {
   next.trick.push(card)
   if next.trick.size < 4 { return next }
 
-  led = next.trick[0].suit
-  place = next.trick.find_max_by(each => (each.suit == @trump, each.suit == led, each.rank))
-    else panic("a trick has cards")
-  next.leader = (@leader + place) % 4
+  next.leader = next.winning().0
   if next.leader % 2 == 0 { next.won += 1 }
   next.trick.clear()
   next
+}
+
+// The seat and the card that are winning the trick so far.
+pub fn Table.winning(self) -> (Int, Card) {
+  led = @trick[0].suit
+  place = @trick.find_max_by(each => (each.suit == @trump, each.suit == led, each.rank))
+    else panic("a trick has cards")
+  ((@leader + place) % 4, @trick[place])
+}
+
+// Whether East and West hold no higher card of this one's suit.
+pub fn Table.outranks_defenders(self, card: Card) -> Bool {
+  (@hands[1] + @hands[3]).all(held => held.suit != card.suit or held.rank < card.rank)
 }
 
 // Tries every order of play.
@@ -51,9 +61,7 @@ fn Table.cash_trick(self, before: Table) -> Int {
     next = @after(card)
     if not next.trick.is_empty() { return next.cash_trick(before) }
     winning_card = (@trick + [card])[(next.leader - @leader + 4) % 4]
-    is_top = (before.hands[1] + before.hands[3]).all(
-      held => held.suit != winning_card.suit or held.rank < winning_card.rank
-    )
+    is_top = before.outranks_defenders(winning_card)
     if next.won > @won and is_top { next.top_tricks() } else { @won }
   })
 

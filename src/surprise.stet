@@ -43,8 +43,14 @@ spec fn really_happens(twist: Twist, line: Line) -> Bool {
   }
 }
 
+// A reader won't take a card for a winner if an opponent has a higher one of its suit, either in
+// hand or winning the trick.
 spec fn holds_winner(position: Position, seat: Seat, card: Card) -> Bool {
-  position.hand(seat).has(card) and is_top_winner(position, seat, card)
+  is_beaten = position.trick is some(trick)
+    and trick.winner.is_defender() != seat.is_defender()
+    and trick.best.suit == card.suit
+    and trick.best.rank > card.rank
+  position.hand(seat).has(card) and is_top_winner(position, seat, card) and not is_beaten
 }
 
 table twist_points(twist: Twist) -> Int {
