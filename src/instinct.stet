@@ -2,7 +2,8 @@
 import ./cards { Card, Cards, Seat, ace, next_seat, partner }
 import ./play { Position, Trick }
 
-// Whether neither opponent of `seat` holds a higher card of the same suit.
+// Whether neither opponent of `seat` holds a higher card of the same suit. Cards that have been
+// played don't count, so during a trick this can be true of a card that's already beaten.
 pub fn is_top_winner(position: Position, seat: Seat, card: Card) -> Bool {
   claim result == every other: Seat, held: Card {
     if other.is_defender() != seat.is_defender() and position.hand(other).has(held) {

@@ -59,6 +59,6 @@ test "a number keeps its deal from one version to the next" {
 
 test "the first trick has a twist, and losing the lead isn't the only one" {
   twists = surprise.twists_of(make(each(1..=6), 4, none).main_line)
-  expect twists[0] is not :jettison(_, _)
+  expect twists[0] is not :jettison(_, _) | :underplay(_, _, _, _)
   expect twists.any(twist => twist is not :lost_lead(_))
 }

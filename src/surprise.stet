@@ -12,6 +12,8 @@ pub type Twist =
   | duck(winner: Card)  // North could play a top winner, but lets the defenders have the trick.
   | lost_lead(to: Seat)  // South gives up the first trick, with a top winner in another suit.
   | jettison(seat: Seat, winner: Card)  // A top winner has to be thrown away.
+  // A card that would be a top winner after this trick has to go under an opponent's higher one.
+  | underplay(seat: Seat, card: Card, opponent: Seat, higher: Card)
 
 // What the solution's sentence about a twist tells the reader.
 spec fn really_happens(twist: Twist, line: Line) -> Bool {
@@ -40,6 +42,18 @@ spec fn really_happens(twist: Twist, line: Line) -> Bool {
         and holds_winner(each.position, seat, winner)
         and each.position.trick_with(winner).winner != seat
     }
+    :underplay(seat, card, opponent, higher) => seat is :north | :south
+      and opponent is :west | :east
+      and higher.suit == card.suit
+      and higher.rank > card.rank
+      and any each in line.plays {
+        each.seat() == seat
+          and each.card == card
+          and each.is_find
+          and each.position.trick is some(trick)
+          and trick.winner == opponent
+          and trick.best == higher
+      }
   }
 }
 
@@ -53,12 +67,14 @@ spec fn holds_winner(position: Position, seat: Seat, card: Card) -> Bool {
   position.hand(seat).has(card) and is_top_winner(position, seat, card) and not is_beaten
 }
 
+// The score steers the search, so a change here gives numbers new deals.
 table twist_points(twist: Twist) -> Int {
-  :underlead(_)   => 3
-  :sacrifice(_)   => 3
-  :duck(_)        => 2
-  :lost_lead(_)   => 1
-  :jettison(_, _) => 3
+  :underlead(_)          => 3
+  :sacrifice(_)          => 3
+  :duck(_)               => 2
+  :lost_lead(_)          => 1
+  :jettison(_, _)        => 3
+  :underplay(_, _, _, _) => 3
 }
 
 fn twist_score(line: Line) -> Int { twists_of(line).sum(twist => twist_points(twist)) }
@@ -99,7 +115,7 @@ fn opening_twists(line: Line) -> List<Twist> {
   twists
 }
 
-// The first trick's twists, and then each winner that's thrown away.
+// The first trick's twists, and then each high card that North or South has to part with.
 pub fn twists_of(line: Line) -> List<Twist> {
   claim every twist in result { really_happens(twist, line) }
 
@@ -107,18 +123,26 @@ pub fn twists_of(line: Line) -> List<Twist> {
   for each in line.plays {
     invariant every twist in twists { really_happens(twist, line) }
 
-    if is_jettison(each) { twists.push(:jettison(each.seat(), each.card)) }
+    if forced_loss(each) is some(twist) { twists.push(twist) }
   }
 
   twists
 }
 
-fn is_jettison(thrown: Play) -> Bool {
-  seat = thrown.seat()
-  thrown.is_find
-    and not seat.is_defender()
-    and is_top_winner(thrown.position, seat, thrown.card)
-    and thrown.position.trick_with(thrown.card).winner != seat
+// The twist, if North or South has to waste a card that nothing in the defenders' hands outranks.
+fn forced_loss(thrown: Play) -> Twist? {
+  (position, seat, card) = (thrown.position, thrown.seat(), thrown.card)
+  if not thrown.is_find or seat.is_defender() or not is_top_winner(position, seat, card) {
+    return none
+  }
+
+  trick = position.trick_with(card)
+  if trick.winner == seat { return none }
+  if trick.winner.is_defender() and trick.best.suit == card.suit {
+    :underplay(seat, card, trick.winner, trick.best)
+  } else {
+    :jettison(seat, card)
+  }
 }
 
 // Twists count most, then North's and South's finds, then wrong leads. A wrong lead counts double

@@ -43,6 +43,8 @@ fn describe(twist: Twist, lead: Card) -> Text {
     :duck(winner) => "North holds back the {winner}."
     :lost_lead(seat) => "{seat.title} is handed the lead before South has cashed a winner."
     :jettison(seat, winner) => "{seat.title} has to throw away the {winner}, a top winner."
+    :underplay(seat, card, opponent, higher) =>
+      "{seat.title} has to play the {card} under {opponent.title}'s {higher}."
   }
 }
 
