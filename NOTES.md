@@ -1,13 +1,7 @@
 # Notes
 
 ## Open questions
-- **How small is a small ending?** The spec doesn't say. Each hand has 4 to 8 cards, and 5 unless
-  you ask.
-- **What is "just playing top winners"?** It's read strictly: a deal is rejected if the goal can be
-  made by so much as starting with a top winner, whether South leads it or North plays it to the
-  first trick.
-- **What is surprising?** The spec doesn't say, so it's a score that a deal has to reach (see
-  below). It hasn't been tried on a club's players.
+None.
 
 ## Rules that must always hold
 1. Every hand has the same number of cards, and no card is in two hands.
@@ -23,11 +17,15 @@
    leader and winner.
 
 ## Other rules
+- Each hand has 4 to 8 cards, and 5 unless you ask.
 - South always leads, and plays with North. The goal is the most tricks that they can be sure of, and
   is always more than half of those left.
 - Two cards in one hand are equivalent if no other hand, even partner's, has a card between them.
   The solution names them all, and its line leads the lowest.
 - A top winner is a card that neither opponent can outrank in its suit.
+- An ending is rejected if the goal can be made by so much as starting with a top winner, whether
+  South leads it or North plays it to the first trick.
+- The score decides what is surprising: a deal has to reach it to be accepted.
 - The winning lead is never the one that a player would reach for first. Its first trick has a twist:
   leading away from a winner, giving up a high card, holding back North's winner, or losing the lead
   with a winner uncashed. Losing the lead isn't enough by itself.
