@@ -15,6 +15,11 @@ None.
 7. The sheet for the notice board shows the deal that was solved, and doesn't give the answer away.
 8. The solution shows every line in full, with each card under its player and each trick's real
    leader and winner.
+9. A solution never calls a card a top winner when it's played under an opponent's higher card of its
+   suit that is winning the trick.
+10. Every sentence that explains a solution is true of its main line, and names the right cards and
+    players.
+11. The same number and options give the same deal, lines and "!"s from one version to the next.
 
 ## Other rules
 - Each hand has 4 to 8 cards, and 5 unless you ask.
@@ -29,8 +34,17 @@ None.
 - The winning lead is never the one that a player would reach for first. Its first trick has a twist:
   leading away from a winner, giving up a high card, holding back North's winner, or losing the lead
   with a winner uncashed. Losing the lead isn't enough by itself.
-- The score counts those twists, winners that have to be thrown away, hard plays by North and South,
-  and wrong leads, most of all those that are hard to beat. A longer ending needs a higher score.
+- After the first trick's twists, the solution has a sentence for each card of North's or South's
+  that gets a "!", that no card left in a defender's hand outranks, and that doesn't beat the cards
+  already played to its trick. They come in the order of play, in the text and in the picture.
+  - If an opponent's higher card of its suit, trumps included, is winning the trick as it's played,
+    the sentence names that card and its player, whoever wins in the end: "South has to play the ♣3
+    under East's ♣4."
+  - Otherwise it's "South has to throw away the ♣3, a top winner." That covers a discard, a card
+    under partner's winning card, and a card that follows suit after a ruff.
+- The score counts the first trick's twists, both kinds of card above alike, hard plays by North and
+  South, and wrong leads, most of all those that are hard to beat. A longer ending needs a higher
+  score.
 - A line shows one of the best defenses, and not every variation. Among plays that are equally good,
   each side makes the most natural one.
 - A "!" marks a play that's the only one to get the line's result, counting equivalent cards as one,

@@ -46,6 +46,9 @@ For every problem that it makes:
   trick, and the obvious card is one of those.
 - Each twist that the solution names, such as a duck or a winner that's thrown away, happens in the
   main line.
+- A card that's said to be thrown away as a top winner is never under an opponent's higher card of
+  its suit that's winning the trick. One that's said to be played under an opponent's card is lower
+  in the same suit, and that card and its player are winning the trick as it's played.
 
 The proofs start after the options are read, and stop before the problem is put into words or drawn.
 "Obvious" means the legal card that src/instinct.stet picks, which is a guess about how people play.
@@ -67,11 +70,14 @@ The proofs start after the options are read, and stop before the problem is put 
 
   They use no browser. The widths of letters are estimates for Times, and the suits' shapes are
   compared with copies that were checked by eye.
-- **The text.** Its hands, lines, headings and sentences are read back in the same way.
+- **The text.** Its hands, lines, headings and sentences are read back in the same way. The main line
+  is replayed to check that each sentence of the explanation is true, and names the cards and players
+  that the line shows.
 - That the search ends. It has no time limit.
 - That every suit has two cards or more, and which ranks they get.
 - Which card is the obvious one, the score for surprise, and that no twist goes unnoticed.
-- The options, saving the files, and that a number gives the same problem again.
+- The options, saving the files, and that a number gives the same problem again. test/numbers.sh
+  pins the deals, lines and "!"s of about 130 problems, so that a new version keeps them.
 
 The tests also compare the solver, the lines, the rule about top winners and what's printed and
 drawn with a slow, separate card player (src/model.tests).
