@@ -1,5 +1,7 @@
 // These tests run the real main on a simulated machine.
-import server/scenarios { read_file, run_command, start_command, write_file }
+import server/scenarios {
+  check_concurrent, main_host, read_file, run_command, start_command, write_file,
+}
 import ./page { page_of }
 import ./reader { captions_on }
 
@@ -67,6 +69,27 @@ test "a problem isn't saved if its solution can't be" with scenarios {
     run = run_command("-n 3 -c 4 --out board")
     expect (run.exit_code, run.stdout) == (1, "")
     expect read_file("board/problem-3.svg") is none
+  })
+}
+
+fn saved_pair(number: Int) -> (Text?, Text?) {
+  (read_file("board/problem-{number}.svg"), read_file("board/solution-{number}.svg"))
+}
+
+test "a problem that can't be replaced keeps its own solution" with scenarios {
+  with_tool(() => {
+    expect run_command("-n 5 -c 4 -t notrump --out board").exit_code == 0
+    before = saved_pair(5)
+    main_host().edit_disk((edit disk) => disk.denied.push("board/problem-5.svg"))
+    run = run_command("-n 5 -c 4 -t hearts --out board")
+    expect (run.exit_code, run.stdout) == (1, "")
+    expect saved_pair(5) == before
+  })
+}
+
+test "two runs that save one number take turns" with scenarios {
+  with_tool(() => {
+    check_concurrent("-n 5 -c 4 -t notrump --out board", "-n 5 -c 4 -t hearts --out board")
   })
 }
 
