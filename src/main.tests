@@ -87,6 +87,44 @@ test "a problem that can't be replaced keeps its own solution" with scenarios {
   })
 }
 
+fn pair_for(trump: Suit?) -> (Text?, Text?) {
+  posed = maker.make(5, 4, trump)
+  (sheets.problem_sheet(5, posed.start, posed.goal), sheets.solution_sheet(5, posed))
+}
+
+test "whatever fails, a problem in the folder has its own solution beside it" with scenarios {
+  (earlier, later) = (pair_for(none), pair_for(:hearts))
+  was_saved = each(false, true)
+  with_tool(() => {
+    if was_saved {
+      expect run_command("-n 5 -c 4 -t notrump --out board").exit_code == 0
+    }
+
+    run = simulate(() => run_command("-n 5 -c 4 -t hearts --out board"))
+    left = saved_pair(5)
+    expect left.0 is none or left == earlier or left == later
+    expect run.exit_code != 0 or left == later
+
+    // Running it again finishes the job.
+    expect run_command("-n 5 -c 4 -t hearts --out board").exit_code == 0
+    expect saved_pair(5) == later
+  })
+}
+
+test "without room for the new pictures, the earlier ones are kept" with scenarios {
+  (earlier, later) = (pair_for(none), pair_for(:hearts))
+  room = 10_000 * each(0..=8)
+  with_tool(() => {
+    expect run_command("-n 5 -c 4 -t notrump --out board").exit_code == 0
+    main_host().edit_disk((edit disk) => { disk.free_bytes = room })
+    run = run_command("-n 5 -c 4 -t hearts --out board")
+    expect (run.exit_code, saved_pair(5)) == (1, earlier)
+      or (run.exit_code, saved_pair(5)) == (0, later)
+    expect room != 0 or run.exit_code == 1
+    expect room != 80_000 or run.exit_code == 0
+  })
+}
+
 test "two runs that save one number take turns" with scenarios {
   with_tool(() => {
     check_concurrent("-n 5 -c 4 -t notrump --out board", "-n 5 -c 4 -t hearts --out board")
