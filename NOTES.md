@@ -20,6 +20,7 @@ None.
 10. Every sentence that explains a solution is true of its main line, and names the right cards and
     players.
 11. The same number and options give the same deal, lines and "!"s from one version to the next.
+12. A saved problem has its own solution beside it, however a run ends.
 
 ## Other rules
 - Each hand has 4 to 8 cards, and 5 unless you ask.
@@ -51,6 +52,8 @@ None.
   and that isn't the natural one. A line's opening lead never has one, since the heading judges it.
 - Every suit has at least two cards in the deal. Its high cards run down from the ace, and the rest
   run down to the two.
-- Saving a number again replaces that number's two pictures, even if the other options differ. The
-  solution is saved first, so a run that fails may leave a new solution beside an old problem.
+- Saving a number again replaces that number's two pictures, even if the other options differ. If
+  either can't be written, both are left as they were. A run that stops while it's putting them in
+  place may leave a solution with no problem, and running it again mends that.
+- Runs that save in the same folder take turns.
 - Both pictures have A4's proportions, but a solution with many long lines gets a longer page.

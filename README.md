@@ -76,8 +76,10 @@ The proofs start after the options are read, and stop before the problem is put 
 - That the search ends. It has no time limit.
 - That every suit has two cards or more, and which ranks they get.
 - Which card is the obvious one, the score for surprise, and that no twist goes unnoticed.
-- The options, saving the files, and that a number gives the same problem again. test/numbers.sh
-  pins the deals, lines and "!"s of about 130 problems, so that a new version keeps them.
+- Saving the files. A saved problem has its own solution beside it after a simulated kill, power loss
+  or disk error, and when two runs save at once.
+- The options, and that a number gives the same problem again. test/numbers.sh pins the deals, lines
+  and "!"s of about 130 problems, so that a new version keeps them.
 
 The tests also compare the solver, the lines, the rule about top winners and what's printed and
 drawn with a slow, separate card player (src/model.tests).

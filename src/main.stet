@@ -1,5 +1,6 @@
 // The command: makes a problem, and prints it with its solution.
 import cli
+import file_changes
 import io
 import random
 import ./cards { Suit }
@@ -42,12 +43,27 @@ fn usual_trump(number: Number) -> Suit? {
   if rng.chance(0.5) { none } else { rng.choice(Suit.all) }
 }
 
-// The names have the number in them, so that this week's files don't replace last week's. The
-// solution is saved first, so that a failed run doesn't leave a new problem without one.
-fn save_sheets(folder: Path, number: Number, posed: Problem) {
-  io.make_folders(folder)
-  io.save("{folder}/solution-{number}.svg", sheets.solution_sheet(number, posed))
-  io.save("{folder}/problem-{number}.svg", sheets.problem_sheet(number, posed.start, posed.goal))
+// Anyone may read the pictures, as far as the user's umask allows.
+const picture_options = file_changes.SaveOptions { mode: 0o666 }
+
+// The names have the number in them, so that this week's files don't replace last week's. Wherever
+// this stops, a problem in the folder has its own solution beside it.
+fn save_sheets(path: Path, number: Number, posed: Problem) {
+  (problem_name, solution_name) = ("problem-{number}.svg", "solution-{number}.svg")
+  problem_svg = sheets.problem_sheet(number, posed.start, posed.goal)
+  solution_svg = sheets.solution_sheet(number, posed)
+  folder = io.Folder.open_or_create(path)
+  _lock = folder.lock()
+
+  // Both are written before anything changes. Then the old problem goes, and each picture takes its
+  // name as its batch ends: the solution first, and the problem last.
+  file_changes.save_many((edit last) => {
+    last.stage(folder, problem_name, picture_options, add => add(problem_svg))
+    file_changes.save_many((edit first) => {
+      first.stage(folder, solution_name, picture_options, add => add(solution_svg))
+      folder.remove(problem_name)
+    })
+  })
 }
 
 fn main() -> u8 {
