@@ -19,3 +19,9 @@ grep -q ' 5 tricks against' first
 for cards in 4 6 7; do
   "$PROGRAM" --number 2 --cards "$cards" | grep " $cards tricks against" > /dev/null
 done
+
+# Others can read the pictures if the umask lets them, and nothing else is left in the folder.
+umask 022
+"$PROGRAM" --number 5 --cards 4 --out board > /dev/null
+[ "$(ls -A board | wc -l)" -eq 2 ]
+[ "$(ls -l board | grep -c '^-rw-r--r--')" = 2 ]
