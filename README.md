@@ -74,7 +74,8 @@ The proofs start after the options are read, and stop before the problem is put 
   is replayed to check that each sentence of the explanation is true, and names the cards and players
   that the line shows.
 - That the search ends. It has no time limit.
-- That every suit has two cards or more, and which ranks they get.
+- That every suit has two cards or more, and which ranks they get. Equivalent cards in a deal have
+  neighboring ranks.
 - Which card is the obvious one, the score for surprise, and that no twist goes unnoticed.
 - Saving the files. A saved problem has its own solution beside it after a simulated kill, power loss
   or disk error, and when two runs save at once.

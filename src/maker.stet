@@ -65,6 +65,10 @@ fn ranks_for(holders: [Seat]) -> List<Int> {
     every at in 0..later { result[at] > result[later] }
   }
 
+  claim every at in 1..holders.size {
+    if holders[at] == holders[at - 1] { result[at] == result[at - 1] - 1 }
+  }
+
   var high = holders.size.ceil_div(2)
   while high < holders.size and holders[high] == holders[high - 1] { high += 1 }
   List.filled_by(holders.size, at => if at < high { ace - at } else { holders.size - at + 1 })

@@ -32,6 +32,23 @@ test "each suit has two cards or more, which run down from the ace and down to t
   }
 }
 
+// A reader who's told that neighboring cards count as one would take a queen and a three for two.
+test "a gap between two cards in a hand always has another player's card in it" (
+  seed: Int,
+  size: HandSize,
+) {
+  var rng = random.new(seed)
+  hands = model.table_of(Layout.dealt(edit rng, size, none).swapped(edit rng).position()).hands
+  dealt = hands.flat_map(hand => hand)
+  for hand in hands {
+    for at in 1..hand.size {
+      (high, low) = (hand[at - 1], hand[at])
+      if high.suit != low.suit or high.rank == low.rank + 1 { continue }
+      expect dealt.any(card => card.suit == high.suit and low.rank < card.rank < high.rank)
+    }
+  }
+}
+
 test "the model agrees with what's made" {
   trump: Suit? = each(none, some(Suit.hearts))
   posed = make(each(0..4), 4, trump)
