@@ -38,8 +38,9 @@ For every problem that it makes:
 - The goal can't be forced by taking one trick after another with top winners. Nor can it be made by
   leading a top winner, or by a lead on which North plays one, to follow suit or to ruff, whatever
   West does.
-- The main line ends with exactly the promised tricks. There's a defense to every wrong lead, which
-  ends with fewer. After the lead, neither side could have done better at any point of a line.
+- The main line leads the lowest of the winning cards, and ends with exactly the promised tricks.
+  There's a defense to every wrong lead, which ends with fewer. After the lead, neither side could
+  have done better at any point of a line.
 - When a line is split into tricks, every play is there in order, and each trick names its real
   winner. North's and South's tricks add up to the line's result.
 - After the lead, a play gets a "!" exactly when every card but its equals would cost its side a

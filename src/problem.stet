@@ -29,6 +29,10 @@ pub type Problem {
     if @key.has(lead) { not wins_with_top_winner(@start, @goal, lead) }
   }
   claim @main_line.opening().position == @start and @key.has(@main_line.opening().card)
+  // It leads the lowest of the key, so a lower card that South is said to keep is never an equal.
+  claim every lead: Card {
+    if @key.has(lead) { lead.rank >= @main_line.opening().card.rank }
+  }
   claim @main_line.tricks == @goal
   // There's a way to go wrong, and each way has a defense that beats the goal.
   claim @defenses.size > 0
