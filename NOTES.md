@@ -1,7 +1,17 @@
 # Notes
 
 ## Open questions
-None.
+- **Should an ending be rejected if its main line has North play a top winner to the first trick?**
+  Today it's kept if West has some other card after which that won't do. In No. 502, West ruffs and
+  North overruffs with the ♣A. That's under one problem in a thousand. Rejecting them would give
+  those numbers new deals, against rule 11.
+- **Is it a twist to keep back a top winner that a defender would ruff?** Today it is. No. 140 says
+  "North holds back the ♠A", and East ruffs whatever North plays. No. 24 says "South leads away from
+  the ♠A, a top winner", which West would ruff. That's about one problem in 25. Leaving these out of
+  the score would give numbers new deals, against rule 11.
+- **Should saving a number with other options be refused if its pictures are there?** Today it
+  replaces them, so forgetting `--cards 6` a week later loses the solution to the problem on the
+  board, until it's made again. The alternatives are to refuse, or to put the options in the names.
 
 ## Rules that must always hold
 1. Every hand has the same number of cards, and no card is in two hands.
@@ -27,14 +37,15 @@ None.
 - South always leads, and plays with North. The goal is the most tricks that they can be sure of, and
   is always more than half of those left.
 - Two cards in one hand are equivalent if no other hand, even partner's, has a card between them.
-  The solution names them all, and its line leads the lowest.
+  During a trick, the card that's winning it separates them too. The solution names all of a lead's
+  equivalents, and its line leads the lowest.
 - A top winner is a card that neither opponent can outrank in its suit.
 - An ending is rejected if the goal can be made by so much as starting with a top winner, whether
-  South leads it or North plays it to the first trick.
+  South leads it, or North can follow suit or ruff with one on the first trick whatever West plays.
 - The score decides what is surprising: a deal has to reach it to be accepted.
 - The winning lead is never the one that a player would reach for first. Its first trick has a twist:
   leading away from a winner, giving up a high card, holding back North's winner, or losing the lead
-  with a winner uncashed. Losing the lead isn't enough by itself.
+  with a winner uncashed. Each of the last two needs another twist, in that trick or a later one.
 - After the first trick's twists, the solution has a sentence for each card of North's or South's
   that gets a "!", that no card left in a defender's hand outranks, and that doesn't beat the cards
   already played to its trick. They come in the order of play, in the text and in the picture.
@@ -52,6 +63,8 @@ None.
   and that isn't the natural one. A line's opening lead never has one, since the heading judges it.
 - Every suit has at least two cards in the deal. Its high cards run down from the ace, and the rest
   run down to the two.
+- Two numbers can give the same problem, or the same but for the suits. That's common with four cards,
+  as in Nos. 1 and 127, and rare with more.
 - Saving a number again replaces that number's two pictures, even if the other options differ. If
   either can't be written, both are left as they were. A run that stops while it's putting them in
   place may leave a solution with no problem, and running it again mends that.

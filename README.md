@@ -22,7 +22,7 @@ line and a defense to each wrong lead.
 | `-o`, `--out` | a folder to save the two pictures in | nothing is saved |
 
 Five cards usually take under a second, and eight take from a second to a minute. It exits with 2
-for a wrong option, and with 1 if it can't save the pictures.
+for a wrong option, and with 1 if it can't save the pictures or print.
 
 ## What's proved
 
@@ -70,7 +70,8 @@ The proofs start after the options are read, and stop before the problem is put 
   - that nothing is off the page, and no word or suit is covered, tiny or faint.
 
   They use no browser. The widths of letters are estimates for Times, and the suits' shapes are
-  compared with copies that were checked by eye.
+  compared with copies that were checked by eye. A viewer with neither Times New Roman nor
+  Liberation Serif may use a wider font, in which the legend's words run together.
 - **The text.** Its hands, lines, headings and sentences are read back in the same way. The main line
   is replayed to check that each sentence of the explanation is true, and names the cards and players
   that the line shows.
