@@ -1,17 +1,7 @@
 # Notes
 
 ## Open questions
-- **Should an ending be rejected if its main line has North play a top winner to the first trick?**
-  Today it's kept if West has some other card after which that won't do. In No. 502, West ruffs and
-  North overruffs with the ♣A. That's under one problem in a thousand. Rejecting them would give
-  those numbers new deals, against rule 11.
-- **Is it a twist to keep back a top winner that a defender would ruff?** Today it is. No. 140 says
-  "North holds back the ♠A", and East ruffs whatever North plays. No. 24 says "South leads away from
-  the ♠A, a top winner", which West would ruff. That's about one problem in 25. Leaving these out of
-  the score would give numbers new deals, against rule 11.
-- **Should saving a number with other options be refused if its pictures are there?** Today it
-  replaces them, so forgetting `--cards 6` a week later loses the solution to the problem on the
-  board, until it's made again. The alternatives are to refuse, or to put the options in the names.
+None.
 
 ## Rules that must always hold
 1. Every hand has the same number of cards, and no card is in two hands.
@@ -30,7 +20,11 @@
 10. Every sentence that explains a solution is true of its main line, and names the right cards and
     players.
 11. The same number and options give the same deal, lines and "!"s from one version to the next.
-12. A saved problem has its own solution beside it, however a run ends.
+12. However a run ends, a saved problem has its own solution beside it, all the pages of variations
+    that were saved with it, and no other pages of that number.
+13. With `--variations`, every other card that a defender could play in the main line is answered
+    exactly once, by legal play that wins at least the promised tricks.
+14. The pages of variations show every answer in full, as the text has it.
 
 ## Other rules
 - Each hand has 4 to 8 cards, and 5 unless you ask.
@@ -42,10 +36,13 @@
 - A top winner is a card that neither opponent can outrank in its suit.
 - An ending is rejected if the goal can be made by so much as starting with a top winner, whether
   South leads it, or North can follow suit or ruff with one on the first trick whatever West plays.
+  It's kept if West has some card that stops that, even if North does play a top winner to the main
+  line's first trick, as in No. 502.
 - The score decides what is surprising: a deal has to reach it to be accepted.
 - The winning lead is never the one that a player would reach for first. Its first trick has a twist:
   leading away from a winner, giving up a high card, holding back North's winner, or losing the lead
   with a winner uncashed. Each of the last two needs another twist, in that trick or a later one.
+- Keeping back a top winner is a twist even if a defender would ruff it, as in Nos. 24 and 140.
 - After the first trick's twists, the solution has a sentence for each card of North's or South's
   that gets a "!", that no card left in a defender's hand outranks, and that doesn't beat the cards
   already played to its trick. They come in the order of play, in the text and in the picture.
@@ -57,16 +54,29 @@
 - The score counts the first trick's twists, both kinds of card above alike, hard plays by North and
   South, and wrong leads, most of all those that are hard to beat. A longer ending needs a higher
   score.
-- A line shows one of the best defenses, and not every variation. Among plays that are equally good,
-  each side makes the most natural one.
+- A line shows one of the best defenses. Among plays that are equally good, each side makes the most
+  natural one.
 - A "!" marks a play that's the only one to get the line's result, counting equivalent cards as one,
   and that isn't the natural one. A line's opening lead never has one, since the heading judges it.
+- Wherever West or East plays in the main line, each other legal card is another defense, good or
+  bad. Equivalent cards count as one, and equivalents of the card played don't count. They come in
+  order of their place in the main line, then of suit (♠ ♥ ♦ ♣), and then from low to high.
+- Another defense's line is the main line up to that point, with the main line's "!"s. Then comes the
+  lowest of the equivalent cards, with no "!", and then the best play for both sides. Its heading
+  counts all of North's and South's tricks, which may be more than the goal.
+- A defense makes no difference if North and South play the same card to every trick as in the main
+  line, and the same player wins it. It gets just a row, in a list after the other defenses' lines.
+- Each page of variations shows the problem's number, its own number, the deal with its winning lead
+  and trumps, and the legend. There's at least one page. A line's grid is as large as a wrong lead's,
+  is never split between pages, and has a frame around the defender's changed card.
 - Every suit has at least two cards in the deal. Its high cards run down from the ace, and the rest
   run down to the two.
 - Two numbers can give the same problem, or the same but for the suits. That's common with four cards,
   as in Nos. 1 and 127, and rare with more.
-- Saving a number again replaces that number's two pictures, even if the other options differ. If
-  either can't be written, both are left as they were. A run that stops while it's putting them in
-  place may leave a solution with no problem, and running it again mends that.
+- Saving a number again replaces all of that number's pictures, even if the other options differ. The
+  pages of an earlier save go, even if this one has fewer or none, and other files are untouched.
+- If any picture can't be written, all are left as they were. A run that stops while it's putting them
+  in place may leave a solution or pages with no problem, and running it again mends that.
 - Runs that save in the same folder take turns.
-- Both pictures have A4's proportions, but a solution with many long lines gets a longer page.
+- Every picture has A4's proportions, but a solution with many long lines gets a longer page. A page
+  of variations never does.
