@@ -19,18 +19,24 @@ pub fn Play.seat(self) -> Seat { @position.turn }
 
 pub fn Play.outcome(self) -> Position { @position.after(@card) }
 
-// The play from an opening lead to the end, where North and South have `tricks` tricks.
-pub type Line { pub readonly plays: List<Play>, pub readonly tricks: Tricks }
-  claim @plays.size > 0 and @plays[0].position.is_start()
+// The play from an opening lead to the end, where North and South have `tricks` tricks. A line
+// shows what comes of one card, its trial: either the opening lead, or a card that leaves another
+// line.
+pub type Line {
+  pub readonly plays: List<Play>,
+  pub readonly tricks: Tricks,
+  pub readonly trial_at: Int,
+}
+  claim 0 <= @trial_at < @plays.size and @plays[0].position.is_start()
   // Each play starts where the one before left off, and the last one ends the deal.
   claim every at in 1..@plays.size { @plays[at].position == @plays[at - 1].outcome() }
   claim @plays[@plays.size - 1].outcome().tricks_left == 0
   claim @plays[@plays.size - 1].outcome().won == @tricks
-  // After the lead, neither side could have done better at any point.
-  claim every each in @plays { is_worth(each.outcome(), @tricks) }
-  // The lead is never marked, and a later play is marked exactly when it deserves to be.
-  claim not @plays[0].is_find
-  claim every at in 1..@plays.size { is_marked_rightly(@plays[at], @tricks) }
+  // After the trial, neither side could have done better at any point.
+  claim every at in @trial_at..@plays.size { is_worth(@plays[at].outcome(), @tricks) }
+  // The trial is never marked, and a later play is marked exactly when it deserves to be.
+  claim not @plays[@trial_at].is_find
+  claim every at in @trial_at + 1..@plays.size { is_marked_rightly(@plays[at], @tricks) }
 
 // A "!" tells the reader that this is the only card that will do, and not the obvious one. So every
 // card but its equals has to cost a trick, and the card that instinct picks has to be among those.
@@ -58,6 +64,8 @@ spec fn costs_a_trick(position: Position, card: Card, tricks: Int) -> Bool {
 }
 
 pub fn Line.opening(self) -> Play { @plays[0] }
+
+pub fn Line.trial(self) -> Play { @plays[@trial_at] }
 
 // Four plays, beginning with the leader's.
 pub data PlayedTrick { plays: List<Play>, winner: Seat }
@@ -102,22 +110,50 @@ spec fn names_its_winner(trick: PlayedTrick, trump: Suit?) -> Bool {
 pub fn play_out(edit solver: Solver, start: Position, lead: Card) -> Line {
   proved require start.is_start(), is_legal(start, lead)
   claim result.opening().position == start and result.opening().card == lead
+  claim result.trial_at == 0
 
-  var position = start.after(lead)
+  play_on(edit solver, [], start, lead)
+}
+
+// Follows this line up to the play `at`, and tries `card` in its place.
+pub fn Line.branch(self, edit solver: Solver, at: Int, card: Card) -> Line {
+  proved require 0 <= at < @plays.size, is_legal(@plays[at].position, card)
+  claim result.trial_at == at and result.plays[..at] == @plays[..at]
+  claim result.trial().position == @plays[at].position and result.trial().card == card
+
+  play_on(edit solver, @plays[..at], @plays[at].position, card)
+}
+
+// Tries `card` in the position that the `earlier` plays have `reached`, and plays on to the end.
+fn play_on(edit solver: Solver, earlier: [Play], reached: Position, card: Card) -> Line {
+  proved require is_legal(reached, card)
+  proved require every at in 1..earlier.size { earlier[at].position == earlier[at - 1].outcome() }
+  proved require if earlier.is_empty() {
+    reached.is_start()
+  } else {
+    earlier[0].position.is_start() and earlier[earlier.size - 1].outcome() == reached
+  }
+
+  claim result.trial_at == earlier.size and result.plays[..earlier.size] == earlier
+  claim result.trial().position == reached and result.trial().card == card
+
+  trial_at = earlier.size
+  var position = reached.after(card)
   tricks = solver.worth(position)
-  var plays: List<Play> = [Play { position: start, card: lead, is_find: false }]
+  var plays = copy earlier
+  plays.push(Play { position: reached, card, is_find: false })
   while position.tricks_left > 0 {
     invariant position == plays[plays.size - 1].outcome()
     invariant every at in 1..plays.size { plays[at].position == plays[at - 1].outcome() }
-    invariant every each in plays { is_worth(each.outcome(), tricks) }
-    invariant every at in 1..plays.size { is_marked_rightly(plays[at], tricks) }
+    invariant every at in trial_at..plays.size { is_worth(plays[at].outcome(), tricks) }
+    invariant every at in trial_at + 1..plays.size { is_marked_rightly(plays[at], tricks) }
 
     next = best_play(edit solver, position, tricks)
     position = next.outcome()
     plays.push(next)
   }
 
-  Line { plays, tricks }
+  Line { plays, tricks, trial_at }
 }
 
 // The most natural of the cards that give nothing away.

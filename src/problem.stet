@@ -34,6 +34,8 @@ pub type Problem {
     if @key.has(lead) { lead.rank >= @main_line.opening().card.rank }
   }
   claim @main_line.tricks == @goal
+  // Every line has the best play for both sides from its opening lead on.
+  claim @main_line.trial_at == 0 and every line in @defenses { line.trial_at == 0 }
   // There's a way to go wrong, and each way has a defense that beats the goal.
   claim @defenses.size > 0
   claim every line in @defenses { line.opening().position == @start and line.tricks < @goal }
@@ -189,6 +191,7 @@ fn defend(edit solver: Solver, start: Position, goal: Int, leads: Cards) -> List
   }
 
   claim every line in result { line.opening().position == start and line.tricks < goal }
+  claim every line in result { line.trial_at == 0 }
   claim every lead: Card {
     if leads.has(lead) { is_answered(start, result, lead) }
   }
