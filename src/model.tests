@@ -67,3 +67,52 @@ fn Table.cash_trick(self, before: Table) -> Int {
 
   (if @turn() % 2 == 0 { results.max() } else { results.min() }) else panic("a trick is under way")
 }
+
+// The cards that the player on turn could play, in runs of equivalent ones. They go by suit, and
+// then from low to high.
+pub fn Table.runs(self) -> List<List<Card>> {
+  var others = List<Card>(), runs = List<List<Card>>()
+  for seat, hand in @hands {
+    if seat != @turn() { others.extend(hand) }
+  }
+
+  if not @trick.is_empty() { others.push(@winning().1) }
+  for card in @choices().sorted_by(each => (Int(each.suit), each.rank)) {
+    is_next = runs.last()?.last() is some(below)
+      and below.suit == card.suit
+      and not others.any(each => each.suit == card.suit and below.rank < each.rank < card.rank)
+    if is_next { runs[runs.size - 1].push(card) } else { runs.push([card]) }
+  }
+
+  runs
+}
+
+// A defender's equivalent cards, which could have been played `at` some place in a line.
+pub data Defense { at: Int, seat: Int, cards: List<Card> }
+
+pub fn Table.other_defenses(self, line: [Card]) -> List<Defense> {
+  var table = self, found = List<Defense>()
+  for at, card in line {
+    seat = table.turn()
+    for cards in table.runs() {
+      if seat % 2 == 1 and not cards.has(card) { found.push(Defense { at, seat, cards }) }
+    }
+
+    table = table.after(card)
+  }
+
+  found
+}
+
+// South's cards, North's cards and the tricks' winners, in the order of play.
+pub fn Table.story(self, line: [Card]) -> (List<Card>, List<Card>, List<Int>) {
+  var table = self, south = List<Card>(), north = List<Card>(), winners = List<Int>()
+  for card in line {
+    if table.turn() == 0 { south.push(card) }
+    if table.turn() == 2 { north.push(card) }
+    table = table.after(card)
+    if table.trick.is_empty() { winners.push(table.leader) }
+  }
+
+  (south, north, winners)
+}
