@@ -8,12 +8,14 @@ import ./maker { HandSize }
 import ./printout
 import ./problem { Problem }
 import ./sheets
+import ./variations { Variations, variations_of }
 
 // Makes a card-play ending in which only one lead wins, and prints it with its solution.
 data Options {
   number: Number?,      // which problem to make (default: one at random)
   cards: HandSize = 5,  // cards in each hand, from 4 to 8
   trumps: Trumps?,      // the trumps, if the number is not to choose them
+  variations: Bool,     // also answer the other defenses to the winning lead
   out: cli.File?,       // also save the pictures in this folder, as SVG
 }
 
@@ -71,12 +73,13 @@ fn main() -> u8 {
   number = options.number else (1 + Random.below(max_random_number))
   trump = if options.trumps is some(chosen) { chosen.suit } else { usual_trump(number) }
   posed = maker.make(number, options.cards, trump)
+  others: Variations? = if options.variations { variations_of(posed) } else { none }
   if options.out is some(folder) {
     save_sheets(folder.path(), number, posed) catch e { return io.report(1, "lasttricks: {e}") }
   }
 
   question = printout.problem_text(number, posed.start, posed.goal)
-  io.with_stdout(add => add("{question}\n{printout.solution_text(posed)}")) catch e {
+  io.with_stdout(add => add("{question}\n{printout.solution_text(posed, others)}")) catch e {
     return io.report(1, "lasttricks: the output is incomplete: {e}")
   }
 

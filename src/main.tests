@@ -256,3 +256,24 @@ test "the saved solution says which card the king falls under, as the text does"
     expect drawn.blemishes() == []
   })
 }
+
+// All that's printed for some numbers, as the club gave it.
+const expected_texts = embed "printed/"
+
+test "--variations answers the other defenses, or says that there are none" with scenarios {
+  (number, options) = each(
+    (1, ""),
+    (42, ""),
+    (246, ""),
+    (162, ""),
+    (50, "--cards 4"),
+    (12, "--trumps hearts"),
+    (8, "--cards 6"),
+  )
+  expected = expected_texts.first_where(((name, _)) => name == "{number}.txt")?.1.utf8()
+  with_tool(() => {
+    run = run_command("--number {number} {options} --variations")
+    expect (run.exit_code, run.stderr) == (0, "")
+    expect run.stdout == expected
+  })
+}

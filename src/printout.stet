@@ -3,6 +3,7 @@ import ./cards { Cards, Suit, rank_text }
 import ./lines { Line, Play }
 import ./play { Position }
 import ./problem { Problem }
+import ./variations { Variations }
 import ./wording
 
 pub fn problem_text(number: Int, start: Position, goal: Int) -> Text {
@@ -17,7 +18,7 @@ pub fn problem_text(number: Int, start: Position, goal: Int) -> Text {
     """
 }
 
-pub fn solution_text(posed: Problem) -> Text {
+pub fn solution_text(posed: Problem, others: Variations? = none) -> Text {
   var text = "Solution: {wording.answer(posed)}\n"
   for sentence in wording.explanation(posed) { text += "{sentence}\n" }
   text += "\n{wording.main_line_heading(posed)}\n{line_text(posed.main_line)}"
@@ -25,7 +26,19 @@ pub fn solution_text(posed: Problem) -> Text {
     text += "\n{wording.defense_heading(defense)}\n{line_text(defense)}"
   }
 
+  if others is some(found) { text += "\n{variations_text(found)}" }
   text + "\n! marks {wording.find_legend}.\n"
+}
+
+fn variations_text(found: Variations) -> Text {
+  var text = "{wording.variations_title(found)}\n"
+  for line in found.different {
+    text += "\n{wording.variation_heading(line)}\n{line_text(line)}"
+  }
+
+  if not found.indifferent.is_empty() { text += "\n{wording.no_difference}\n" }
+  for line in found.indifferent { text += "  {wording.other_defense(line)}\n" }
+  text
 }
 
 fn diagram(start: Position) -> Text {

@@ -5,10 +5,12 @@ import ./lines { Line }
 import ./play { Position }
 import ./problem { Problem }
 import ./surprise { Twist }
+import ./variations { Variations }
 
 pub const title = "Win the Last Tricks"
 pub const question = "Only one lead succeeds. Which?"
 pub const find_legend = "the only card that will do, and not the obvious one"
+pub const no_difference = "It makes no difference if:"
 
 pub fn trumps(start: Position) -> Text {
   suit = start.trump else return "There are no trumps."
@@ -22,9 +24,9 @@ pub fn task(start: Position, goal: Int) -> Text {
 }
 
 // Names a set of equals, as in "♠K or ♠Q".
-fn any_of(leads: Cards) -> Text {
-  var names = leads.list().map(card => "{card}")
-  last = names.pop() else panic("a lead has a card")
+fn any_of(alike: Cards) -> Text {
+  var names = alike.list().map(card => "{card}")
+  last = names.pop() else panic("a play has a card")
   if names.is_empty() { last } else { "{names.join(", ")} or {last}" }
 }
 
@@ -60,4 +62,25 @@ pub fn defense_heading(defense: Line) -> Text {
   }
 
   "{leads}? {result}"
+}
+
+// The card that a line tries in place of the main line's, as in "West leads the ♦Q to trick 2".
+pub fn other_defense(line: Line) -> Text {
+  trial = line.trial()
+  verb = if trial.position.trick is none { "leads" } else { "plays" }
+  names = any_of(equals_of(trial.position, trial.card))
+  "{trial.seat().title} {verb} the {names} to trick {line.trial_at / 4 + 1}"
+}
+
+pub fn variation_heading(line: Line) -> Text {
+  "If {other_defense(line)}: {line.tricks.with_noun("trick")}"
+}
+
+// The heading of the section on variations, or all of it if there are none.
+pub fn variations_title(found: Variations) -> Str {
+  if found.different.is_empty() and found.indifferent.is_empty() {
+    "There are no other defenses to the winning lead."
+  } else {
+    "Other defenses to the winning lead"
+  }
 }

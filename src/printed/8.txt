@@ -1,0 +1,174 @@
+Win the Last Tricks, No. 8
+
+              North
+              ♠ K Q
+              ♥ A K
+              ♦ 2
+              ♣ 4
+West                        East
+♠ A J 10                    ♠ -
+♥ -                         ♥ -
+♦ 3                         ♦ A Q 5 4
+♣ K 3                       ♣ J 2
+              South
+              ♠ 3 2
+              ♥ -
+              ♦ K J
+              ♣ A Q
+
+There are no trumps.
+South leads. North and South must win 4 of the 6 tricks against any defense.
+Only one lead succeeds. Which?
+
+Solution: Lead the ♠3 or ♠2!
+West is handed the lead before South has cashed a winner.
+North has to throw away the ♥K, a top winner.
+North has to throw away the ♥A, a top winner.
+
+Main line: 4 tricks
+  1. S ♠2     W ♠A     N ♠Q     E ♣2     West wins
+  2. W ♦3     N ♦2     E ♦A     S ♦J     East wins
+  3. E ♦4     S ♦K     W ♣3     N ♣4     South wins
+  4. S ♣A     W ♣K     N ♥K!    E ♣J     South wins
+  5. S ♣Q     W ♠10    N ♥A!    E ♦5     South wins
+  6. S ♠3     W ♠J     N ♠K     E ♦Q     North wins
+
+♦J? Only 1 trick
+  1. S ♦J     W ♦3     N ♦2     E ♦Q     East wins
+  2. E ♦A     S ♦K     W ♠10!   N ♣4     East wins
+  3. E ♦4     S ♠2     W ♠J!    N ♠Q     East wins
+  4. E ♦5     S ♠3     W ♠A!    N ♠K     East wins
+  5. E ♣2     S ♣A     W ♣3     N ♥K     South wins
+  6. S ♣Q     W ♣K     N ♥A     E ♣J     West wins
+
+♦K? Only 1 trick
+  1. S ♦K     W ♦3     N ♦2     E ♦A     East wins
+  2. E ♦Q     S ♦J     W ♠10!   N ♣4     East wins
+  3. E ♦4     S ♠2     W ♠J!    N ♠Q     East wins
+  4. E ♦5     S ♠3     W ♠A!    N ♠K     East wins
+  5. E ♣2     S ♣A     W ♣3     N ♥K     South wins
+  6. S ♣Q     W ♣K     N ♥A     E ♣J     West wins
+
+♣Q? Only 3 tricks
+  1. S ♣Q     W ♣K     N ♣4     E ♣2     West wins
+  2. W ♠A     N ♠Q     E ♦4     S ♠2     West wins
+  3. W ♦3     N ♦2     E ♦A     S ♦J     East wins
+  4. E ♦5     S ♦K     W ♣3     N ♥K!    South wins
+  5. S ♣A     W ♠10    N ♥A!    E ♣J     South wins
+  6. S ♠3     W ♠J     N ♠K     E ♦Q     North wins
+
+♣A? Only 3 tricks
+  1. S ♣A     W ♣3     N ♣4     E ♣2     South wins
+  2. S ♠2     W ♠A     N ♠Q     E ♦4     West wins
+  3. W ♣K     N ♦2     E ♣J     S ♣Q     West wins
+  4. W ♦3     N ♥K!    E ♦A     S ♦J     East wins
+  5. E ♦5     S ♦K     W ♠10    N ♥A!    South wins
+  6. S ♠3     W ♠J     N ♠K     E ♦Q     North wins
+
+Other defenses to the winning lead
+
+If West plays the ♠J or ♠10 to trick 1: 5 tricks
+  1. S ♠2     W ♠10    N ♠Q     E ♣2     North wins
+  2. N ♥K     E ♦4     S ♠3     W ♦3     North wins
+  3. N ♥A     E ♦5     S ♦J     W ♣3     North wins
+  4. N ♣4!    E ♣J     S ♣A     W ♣K     South wins
+  5. S ♣Q     W ♠J     N ♦2     E ♦Q     South wins
+  6. S ♦K     W ♠A     N ♠K     E ♦A     East wins
+
+If East plays the ♦5 or ♦4 to trick 1: 4 tricks
+  1. S ♠2     W ♠A     N ♠Q     E ♦4     West wins
+  2. W ♦3     N ♦2     E ♦A     S ♦J     East wins
+  3. E ♣2     S ♣A     W ♣3     N ♣4     South wins
+  4. S ♦K     W ♠10    N ♥K!    E ♦5     South wins
+  5. S ♠3     W ♠J     N ♠K     E ♣J     North wins
+  6. N ♥A     E ♦Q     S ♣Q     W ♣K     North wins
+
+If East plays the ♦Q to trick 1: 4 tricks
+  1. S ♠2     W ♠A     N ♠Q     E ♦Q     West wins
+  2. W ♦3     N ♦2     E ♦A     S ♦J     East wins
+  3. E ♣2     S ♣A     W ♣3     N ♣4     South wins
+  4. S ♦K     W ♠10    N ♥K!    E ♦4     South wins
+  5. S ♠3     W ♠J     N ♠K     E ♣J     North wins
+  6. N ♥A     E ♦5     S ♣Q     W ♣K     North wins
+
+If East plays the ♦A to trick 1: 5 tricks
+  1. S ♠2     W ♠A     N ♠Q     E ♦A     West wins
+  2. W ♦3     N ♦2     E ♦4     S ♦J     South wins
+  3. S ♦K     W ♣3     N ♣4     E ♦5     South wins
+  4. S ♣A     W ♣K     N ♥K!    E ♣2     South wins
+  5. S ♣Q     W ♠10    N ♥A!    E ♣J     South wins
+  6. S ♠3     W ♠J     N ♠K     E ♦Q     North wins
+
+If East plays the ♣J to trick 1: 4 tricks
+  1. S ♠2     W ♠A     N ♠Q     E ♣J     West wins
+  2. W ♦3     N ♦2     E ♦A     S ♦J     East wins
+  3. E ♣2     S ♣A     W ♣3     N ♣4     South wins
+  4. S ♦K     W ♠10    N ♥K!    E ♦4     South wins
+  5. S ♠3     W ♠J     N ♠K     E ♦5     North wins
+  6. N ♥A     E ♦Q     S ♣Q     W ♣K     North wins
+
+If West leads the ♠J or ♠10 to trick 2: 4 tricks
+  1. S ♠2     W ♠A     N ♠Q     E ♣2     West wins
+  2. W ♠10    N ♠K     E ♦4     S ♠3     North wins
+  3. N ♥K     E ♦5     S ♦J     W ♦3     North wins
+  4. N ♥A     E ♣J     S ♣Q     W ♣3     North wins
+  5. N ♣4!    E ♦Q     S ♣A     W ♣K     South wins
+  6. S ♦K     W ♠J     N ♦2     E ♦A     East wins
+
+If West leads the ♣3 to trick 2: 5 tricks
+  1. S ♠2     W ♠A     N ♠Q     E ♣2     West wins
+  2. W ♣3     N ♣4     E ♣J     S ♣Q     South wins
+  3. S ♣A     W ♣K     N ♦2     E ♦4     South wins
+  4. S ♠3     W ♠10    N ♠K     E ♦5     North wins
+  5. N ♥K     E ♦Q     S ♦J     W ♦3     North wins
+  6. N ♥A     E ♦A     S ♦K     W ♠J     North wins
+
+If West leads the ♣K to trick 2: 5 tricks
+  1. S ♠2     W ♠A     N ♠Q     E ♣2     West wins
+  2. W ♣K     N ♣4     E ♣J     S ♣A     South wins
+  3. S ♣Q     W ♣3     N ♦2     E ♦4     South wins
+  4. S ♠3     W ♠10    N ♠K     E ♦5     North wins
+  5. N ♥K     E ♦Q     S ♦J     W ♦3     North wins
+  6. N ♥A     E ♦A     S ♦K     W ♠J     North wins
+
+If East plays the ♦5 or ♦4 to trick 2: 5 tricks
+  1. S ♠2     W ♠A     N ♠Q     E ♣2     West wins
+  2. W ♦3     N ♦2     E ♦4     S ♦J     South wins
+  3. S ♣A     W ♣3     N ♣4     E ♣J     South wins
+  4. S ♠3     W ♠10    N ♠K     E ♦5     North wins
+  5. N ♥K     E ♦Q     S ♣Q     W ♠J     North wins
+  6. N ♥A     E ♦A     S ♦K     W ♣K     North wins
+
+If East plays the ♦Q to trick 2: 5 tricks
+  1. S ♠2     W ♠A     N ♠Q     E ♣2     West wins
+  2. W ♦3     N ♦2     E ♦Q     S ♦K     South wins
+  3. S ♣A     W ♣3     N ♣4     E ♣J     South wins
+  4. S ♠3     W ♠10    N ♠K     E ♦4     North wins
+  5. N ♥K     E ♦5     S ♦J     W ♠J     North wins
+  6. N ♥A     E ♦A     S ♣Q     W ♣K     North wins
+
+If East leads the ♣J to trick 3: 4 tricks
+  1. S ♠2     W ♠A     N ♠Q     E ♣2     West wins
+  2. W ♦3     N ♦2     E ♦A     S ♦J     East wins
+  3. E ♣J     S ♣A     W ♣3     N ♣4     South wins
+  4. S ♦K     W ♠10    N ♥K!    E ♦4     South wins
+  5. S ♠3     W ♠J     N ♠K     E ♦5     North wins
+  6. N ♥A     E ♦Q     S ♣Q     W ♣K     North wins
+
+If West plays the ♠J or ♠10 to trick 3: 4 tricks
+  1. S ♠2     W ♠A     N ♠Q     E ♣2     West wins
+  2. W ♦3     N ♦2     E ♦A     S ♦J     East wins
+  3. E ♦4     S ♦K     W ♠10    N ♣4     South wins
+  4. S ♣A     W ♣3     N ♥K!    E ♣J     South wins
+  5. S ♠3     W ♠J     N ♠K     E ♦5     North wins
+  6. N ♥A     E ♦Q     S ♣Q     W ♣K     North wins
+
+If West plays the ♣K to trick 3: 4 tricks
+  1. S ♠2     W ♠A     N ♠Q     E ♣2     West wins
+  2. W ♦3     N ♦2     E ♦A     S ♦J     East wins
+  3. E ♦4     S ♦K     W ♣K     N ♣4     South wins
+  4. S ♣Q     W ♣3     N ♥K!    E ♣J     South wins
+  5. S ♣A     W ♠10    N ♥A!    E ♦5     South wins
+  6. S ♠3     W ♠J     N ♠K     E ♦Q     North wins
+
+! marks the only card that will do, and not the obvious one.
