@@ -68,6 +68,20 @@ pub fn label(text: Str, x: Int, y: Int, style: Style) -> Html {
     """
 }
 
+// Fills rows with as many of the pieces as fit in `max_chars`, with a space between them.
+pub fn wrapped(pieces: [Str], max_chars: Int) -> List<Text> {
+  var rows = List<Text>()
+  for piece in pieces {
+    if edit rows.last() is some(row) and row.char_count() + 1 + piece.char_count() <= max_chars {
+      row += " {piece}"
+    } else {
+      rows.push(piece)
+    }
+  }
+
+  rows
+}
+
 // Colors the hearts and diamonds that a sentence names.
 fn with_red_cards(text: Str) -> List<Html> {
   var pieces = List<Html>()

@@ -65,7 +65,7 @@ fn Frame.moved_by(self, tag: Tag) -> Frame {
 table known_attributes(element: Str) -> Str {
   "svg"    => "xmlns viewbox width height font-family fill"
   "g"      => "transform class aria-label"
-  "rect"   => "x y width height rx fill opacity stroke stroke-opacity"
+  "rect"   => "x y width height rx fill opacity stroke stroke-opacity stroke-width"
   "circle" => "cx cy r fill stroke stroke-width"
   "path"   => "d transform fill"
   "text"   => "x y font-size font-weight fill text-anchor"

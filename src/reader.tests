@@ -132,7 +132,14 @@ pub fn captions_on(drawn: Page) -> List<Text> {
 }
 
 // `column` is the name above the card, and `shade` is what the legend says that its shading means.
-pub data DrawnPlay { column: Text, card: Card, has_arrow: Bool, shade: Text?, is_marked: Bool }
+pub data DrawnPlay {
+  column: Text,
+  card: Card,
+  has_arrow: Bool,
+  shade: Text?,
+  is_marked: Bool,
+  is_framed: Bool = false,
+}
 
 // Each row runs from left to right.
 pub data DrawnGrid { heading: Text, rows: List<List<DrawnPlay>> }
@@ -180,6 +187,9 @@ fn play_shown(drawn: Page, column: Str, cell: [Mark]) -> DrawnPlay {
       .last_where(mark => mark.shape is :panel)
       .map(mark => meaning_of_shade(drawn, mark.color)),
     is_marked: words.ends_with("!"),
+    is_framed: cell.any(
+      frame => frame.shape is :trim and cell.all(mark => frame.area.holds(mark.area))
+    ),
   }
 }
 
@@ -195,16 +205,25 @@ fn row_shown(drawn: Page, names: [Mark], row: [Mark]) -> List<DrawnPlay> {
   List.filled_by(names.size, at => play_shown(drawn, words_in(names)[at], cells[at]))
 }
 
+// A heading's rows start where its rule does, with less than half a row's height between them.
+fn heading_above(marks: [Mark], rule: Area) -> List<Mark> {
+  var rows = List<Mark>(), edge = rule.top
+  above = marks.filter(mark => mark.area.left == rule.left and mark.area.bottom <= rule.top)
+  for mark in above.sorted_by(each => -each.area.bottom) {
+    if edge - mark.area.bottom > mark.area.height() / 2.0 { break }
+    rows.insert(0, mark)
+    edge = mark.area.top
+  }
+
+  if rows.is_empty() { panic("a grid has no heading") }
+  rows
+}
+
 // A grid has a heading above a rule, then its columns' names, and then rows that count up from 1.
 fn grid_at(drawn: Page, rule: Area) -> DrawnGrid {
   strip =
     drawn.marks.filter(mark => rule.left <= mark.area.left and mark.area.right <= rule.right + 0.01)
-  heading = strip
-      .filter(mark => mark.area.bottom <= rule.top)
-      .max_by(mark => mark.area.bottom)
-      ?.words()
-    else panic("a grid has no heading")
-
+  heading = words_in(heading_above(strip, rule)).join(" ")
   var below = strip.filter(mark => mark.area.top >= rule.bottom).sorted_by(mark => mark.area.y())
   names = take_row(edit below)
   var rows = List<List<DrawnPlay>>()
@@ -225,10 +244,29 @@ fn take_row(edit marks: List<Mark>) -> List<Mark> {
   row.sorted_by(mark => mark.area.left)
 }
 
-// The grids, in reading order.
-pub fn grids_on(drawn: Page) -> List<DrawnGrid> {
+fn rules_on(drawn: Page) -> List<Area> {
   drawn.marks
     .filter(mark => mark.shape is :panel and mark.area.height() < 2.0)
-    .sorted_by(rule => (rule.area.top, rule.area.left))
-    .map(rule => grid_at(drawn, rule.area))
+    .map(mark => mark.area)
+    .sorted_by(rule => (rule.top, rule.left))
+}
+
+// The grids, in reading order.
+pub fn grids_on(drawn: Page) -> List<DrawnGrid> {
+  rules_on(drawn).map(rule => grid_at(drawn, rule))
+}
+
+// The width of each grid, and the least height of its heading's rows.
+pub fn grid_sizes_on(drawn: Page) -> List<(Int, Int)> {
+  rules_on(drawn).map(rule => {
+    least = heading_above(drawn.marks, rule).map(mark => mark.area.height()).min() else 0.0
+    (rule.width().round().to_int_clamped(0, 9999), least.round().to_int_clamped(0, 9999))
+  })
+}
+
+// What the legend says of a frame. Its sample is the lowest one on the page.
+pub fn frame_legend_on(drawn: Page) -> Text {
+  lowest = drawn.marks.filter(mark => mark.shape is :trim).max_by(mark => mark.area.top)
+    else panic("there's no frame")
+  words_beside(drawn, lowest.area)
 }

@@ -42,10 +42,10 @@ pub fn problem_sheet(number: Int, start: Position, goal: Int) -> Text {
   ])
 }
 
-const columns = 3
-const gutter = 20
-const diagram_scale = 0.55
-const diagram_height = 374
+pub const columns = 3
+pub const gutter = 20
+pub const diagram_scale = 0.55
+pub const diagram_height = 374
 const main_line_scale = 1.33
 
 // The page is as long as the problem's, or longer if the defenses need more room.

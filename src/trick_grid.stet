@@ -1,7 +1,7 @@
 // Draws a line of play as a grid, with a row for each trick and a column for each seat.
 import markup
 import ./cards { Seat, rank_text }
-import ./drawing { Style, faint_ink, ink, label, pip, suit_color }
+import ./drawing { Style, faint_ink, ink, label, pip, placed, suit_color, wrapped }
 import ./lines { Line, Play, PlayedTrick }
 import ./wording
 
@@ -10,6 +10,8 @@ const number_width = 16
 const column_width = (width - number_width) / 4
 const heading_height = 44
 const row_height = 24
+const heading_pitch = 20
+const max_heading_chars = 28  // A longer row would get smaller type.
 
 const won_color = "#cbe8d3"
 const lost_color = "#f6d9d2"
@@ -33,6 +35,30 @@ pub fn grid(heading: Str, line: Line) -> Html {
     {seats}{rows}</g>
 
     """
+}
+
+// A variation's heading is too long for one row. The trick and the result stay together.
+fn heading_rows(line: Line) -> List<Text> {
+  heading = wording.variation_heading(line)
+  at = heading.find_bytes("to trick") else panic("a heading names its trick")
+  wrapped(heading[..at].words().list() + [heading[at..]], max_heading_chars)
+}
+
+// How far a variation's heading reaches above the origin.
+pub fn headroom(line: Line) -> Int { heading_pitch * (heading_rows(line).size - 1) }
+
+// The grid of a variation, with a frame around the defender's changed card. The last row of the
+// heading is where another grid's would be, so that grids side by side are level.
+pub fn variation_grid(line: Line) -> Html {
+  var rows = heading_rows(line), parts = List<Html>()
+  last = rows.pop() else panic("a heading has words")
+  for at, words in rows {
+    y = 16 - heading_pitch * (rows.size - at)
+    parts.push(label(words, 0, y, Style { size: 17, is_bold: true }))
+  }
+
+  top = heading_height + row_height * (line.trial_at / 4)
+  "{parts}{grid(last, line)}{frame(column_left(line.trial().seat()), top, column_width)}"
 }
 
 fn column_left(seat: Seat) -> Int { number_width + column_width * Int(seat) }
@@ -66,6 +92,13 @@ fn winner_patch(left: Int, top: Int, patch_width: Int, color: Str) -> Html {
     """
 }
 
+fn frame(left: Int, top: Int, frame_width: Int) -> Html {
+  """
+    <rect x="{left}" y="{top}" width="{frame_width}" height="{row_height - 2}" rx="5" fill="none" stroke="{ink}" stroke-width="1.5"/>
+
+    """
+}
+
 fn lead_arrow(x: Int, y: Int) -> Html {
   """
     <path d="M0-4L6 0L0 4Z" transform="translate({x} {y})" fill="{faint_ink}"/>
@@ -87,4 +120,10 @@ pub fn legend() -> Html {
     label(wording.find_legend, 393, 15, style),
   ]
   "{parts}"
+}
+
+// The legend, with a row above it for the frame.
+pub fn variation_legend() -> Html {
+  words = label("the defender's changed card", 28, 15, Style { size: 13, color: faint_ink })
+  "{frame(0, 0, 22)}{words}{placed(legend(), 0, row_height + 2)}"
 }

@@ -1,0 +1,103 @@
+// Lays out the other defenses on as many pages of A4 as they need.
+import markup
+import ./drawing {
+  Style, card_table, faint_ink, felt, label, margin, page_height, page_width, placed, wrapped,
+}
+import ./lines { Line }
+import ./problem { Problem }
+import ./sheets { columns, diagram_height, diagram_scale, gutter }
+import ./trick_grid
+import ./variations { Variations }
+import ./wording
+
+const diagram_top = 72
+const notes_left = 480
+const title_baseline = diagram_top + diagram_height + 34
+const blocks_top = title_baseline + 12
+const legend_top = page_height - margin - 48
+
+// The height that a page has for its blocks, each of which ends with a gap.
+const room = legend_top - blocks_top + gutter / 2
+
+const list_pitch = 22
+const max_list_rows = (room - gutter) / list_pitch - 1
+
+// Something that's never split between pages, drawn at the origin.
+data Block { piece: Html, height: Int }
+
+pub fn pages(number: Int, posed: Problem, found: Variations) -> List<Text> {
+  blocks = found.different.chunks(columns).map(some_lines => row_of_grids(some_lines))
+    + found.indifferent.chunks(max_list_rows).map(some_lines => closing_list(some_lines))
+  var bodies: List<List<Html>> = [[]], used = 0
+  for block in blocks {
+    if used + block.height > room {
+      bodies.push([])
+      used = 0
+    }
+
+    bodies[bodies.size - 1].push(placed(block.piece, margin, blocks_top + used))
+    used += block.height
+  }
+
+  heading = "{wording.title}, No. {number}: the variations"
+  faint = Style { size: 20, color: faint_ink }
+  List.filled_by(bodies.size, at => {
+    count = "page {at + 1} of {bodies.size}"
+    drawing.sheet("{heading}, {count}", page_height, [
+      label(heading, margin, 58, faint),
+      label(count, page_width - margin, 58, Style { ..faint, anchor: :right }),
+      deal_and_lead(posed),
+      label(wording.variations_title(found), margin, title_baseline, Style {
+        size: 24,
+        color: felt,
+        is_bold: true,
+      }),
+      "{bodies[at]}",
+      placed(trick_grid.variation_legend(), margin, legend_top),
+    ])
+  })
+}
+
+// The table, with the winning lead, the trumps and the task beside it.
+fn deal_and_lead(posed: Problem) -> Html {
+  var parts: List<Html> = [
+    placed(card_table(posed.start, posed.key), margin, diagram_top, diagram_scale),
+  ]
+  var y = diagram_top
+  for (sentence, style) in [
+    (wording.answer(posed), Style { size: 32, is_bold: true }),
+    (wording.trumps(posed.start), Style { size: 18 }),
+    (wording.task(posed.start, posed.goal), Style { size: 18 }),
+  ] {
+    // A letter is about half as wide as its type is high.
+    max_chars = 2 * (page_width - margin - notes_left) / style.size
+    for row in wrapped(sentence.words().list(), max_chars) {
+      y += style.size + 6
+      parts.push(label(row, notes_left, y, style))
+    }
+
+    y += 12
+  }
+
+  "{parts}"
+}
+
+fn row_of_grids(variations: [Line]) -> Block {
+  top = variations.map(line => trick_grid.headroom(line)).max() else panic("a row has a grid")
+  grids = List.filled_by(
+    variations.size,
+    at => placed(trick_grid.variation_grid(variations[at]), (trick_grid.width + gutter) * at, top),
+  )
+  tricks = variations[0].opening().position.tricks_left
+  Block { piece: "{grids}", height: top + trick_grid.height(tricks) + gutter }
+}
+
+fn closing_list(defenses: [Line]) -> Block {
+  var rows: List<Html> = [label(wording.no_difference, 0, 16, Style { size: 17, is_bold: true })]
+  for line in defenses {
+    y = 16 + list_pitch * rows.size
+    rows.push(label(wording.other_defense(line), gutter, y, Style { size: 17 }))
+  }
+
+  Block { piece: "{rows}", height: list_pitch * rows.size + gutter }
+}
