@@ -1,13 +1,14 @@
 // The command: makes a problem, and prints it with its solution.
 import cli
-import file_changes
 import io
 import random
 import ./cards { Suit }
 import ./maker { HandSize }
 import ./printout
 import ./problem { Problem }
+import ./saving { Pictures }
 import ./sheets
+import ./variation_pages
 import ./variations { Variations, variations_of }
 
 // Makes a card-play ending in which only one lead wins, and prints it with its solution.
@@ -45,27 +46,12 @@ fn usual_trump(number: Number) -> Suit? {
   if rng.chance(0.5) { none } else { rng.choice(Suit.all) }
 }
 
-// Anyone may read the pictures, as far as the user's umask allows.
-const picture_options = file_changes.SaveOptions { mode: 0o666 }
-
-// The names have the number in them, so that this week's files don't replace last week's. Wherever
-// this stops, a problem in the folder has its own solution beside it.
-fn save_sheets(path: Path, number: Number, posed: Problem) {
-  (problem_name, solution_name) = ("problem-{number}.svg", "solution-{number}.svg")
-  problem_svg = sheets.problem_sheet(number, posed.start, posed.goal)
-  solution_svg = sheets.solution_sheet(number, posed)
-  folder = io.Folder.open_or_create(path)
-  _lock = folder.lock()
-
-  // Both are written before anything changes. Then the old problem goes, and each picture takes its
-  // name as its batch ends: the solution first, and the problem last.
-  file_changes.save_many((edit last) => {
-    last.stage(folder, problem_name, picture_options, add => add(problem_svg))
-    file_changes.save_many((edit first) => {
-      first.stage(folder, solution_name, picture_options, add => add(solution_svg))
-      folder.remove(problem_name)
-    })
-  })
+fn pictures_of(number: Number, posed: Problem, others: Variations?) -> Pictures {
+  Pictures {
+    problem: sheets.problem_sheet(number, posed.start, posed.goal),
+    solution: sheets.solution_sheet(number, posed),
+    pages: if others is some(found) { variation_pages.pages(number, posed, found) } else { [] },
+  }
 }
 
 fn main() -> u8 {
@@ -75,7 +61,8 @@ fn main() -> u8 {
   posed = maker.make(number, options.cards, trump)
   others: Variations? = if options.variations { variations_of(posed) } else { none }
   if options.out is some(folder) {
-    save_sheets(folder.path(), number, posed) catch e { return io.report(1, "lasttricks: {e}") }
+    pictures = pictures_of(number, posed, others)
+    saving.save(folder.path(), number, pictures) catch e { return io.report(1, "lasttricks: {e}") }
   }
 
   question = printout.problem_text(number, posed.start, posed.goal)

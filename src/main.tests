@@ -277,3 +277,48 @@ test "--variations answers the other defenses, or says that there are none" with
     expect run.stdout == expected
   })
 }
+
+// Everything in the folder, by name.
+fn board_files() -> List<(Text, Text)> {
+  var files = List<(Text, Text)>()
+  main_host().edit_disk((edit disk) => {
+    for path, contents in disk.files {
+      if path.strip_prefix("board/") is some(name) { files.push((name, contents.utf8_lossy())) }
+    }
+  })
+
+  files.sorted()
+}
+
+test "--variations saves its pages too, and a save without it removes them" with scenarios {
+  with_tool(() => {
+    expect run_command("--number 8 --cards 6 --variations --out board").exit_code == 0
+    saved = board_files()
+    expect saved.map(((name, _)) => name) == [
+      "problem-8.svg", "solution-8.svg", "variations-8-1.svg", "variations-8-2.svg",
+      "variations-8-3.svg",
+    ]
+    for at, (_, svg) in saved[2..] { expect captions_on(page_of(svg)).has("page {at + 1} of 3") }
+
+    run = run_command("--number 8 --out board")
+    expect run == run_command("--number 8") and run.exit_code == 0
+    expect board_files().map(((name, _)) => name) == ["problem-8.svg", "solution-8.svg"]
+  })
+}
+
+test "--variations doesn't change the problem's picture or the solution's" with scenarios {
+  posed = maker.make(5, 4, :hearts)
+  with_tool(() => {
+    expect run_command("-n 5 -c 4 -t hearts --variations --out board").exit_code == 0
+    expect saved_pair(5) == pair_for(:hearts)
+    expect [read_file("board/variations-5-1.svg") else ""]
+      == variation_pages.pages(5, posed, variations_of(posed))
+  })
+}
+
+test "two runs take turns if only one of them saves pages" with scenarios {
+  (paged, plain) = ("-n 11 -c 4 -t hearts --variations -o board", "-n 11 -c 4 -t spades -o board")
+  with_tool(() => {
+    if each(true, false) { check_concurrent(paged, plain) } else { check_concurrent(plain, paged) }
+  })
+}
