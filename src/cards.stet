@@ -90,6 +90,10 @@ pub fn Cards.first(self) -> Card? {
     }
   }
 
+  claim if result is some(lowest) {
+    every card: Card { not (@has(card) and Int(card.suit) < Int(lowest.suit)) }
+  }
+
   if @bits == 0 { none } else { card_at(@bits.trailing_zeros()) }
 }
 
