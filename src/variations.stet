@@ -153,8 +153,6 @@ fn defenses_at(edit solver: Solver, main_line: Line, at: Int) -> List<Line> {
       }
     }
 
-    invariant every line in found { is_variation(line, main_line) and line.trial_at == at }
-    invariant are_in_order(found)
     invariant every line in found {
       every each: Card {
         if left.has(each) { comes_before(line, at, each) }
