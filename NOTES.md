@@ -75,8 +75,13 @@ None.
   as in Nos. 1 and 127, and rare with more.
 - Saving a number again replaces all of that number's pictures, even if the other options differ. The
   pages of an earlier save go, even if this one has fewer or none, and other files are untouched.
-- If any picture can't be written, all are left as they were. A run that stops while it's putting them
-  in place may leave a solution or pages with no problem, and running it again mends that.
+- A page is a file with just the name that a save gives it, so variations-8-02.svg and a folder named
+  variations-8-2.svg aren't pages.
+- If any picture can't be written, all are left as they were. So they are if one that's to be replaced
+  or removed is read-only or a link.
+- Once all are written, a run that stops or meets a disk error while it's putting them in place may
+  leave a solution or pages with no problem. Saving that number again mends that, and removes any
+  drafts that were left, which are named like .lasttricks-8.draft-0.
 - Runs that save in the same folder take turns.
 - Every picture has A4's proportions, but a solution with many long lines gets a longer page. A page
   of variations never does.

@@ -10,16 +10,25 @@ solves it, and swaps cards until the winning lead is surprising.
     tmp/main                                # prints a new problem, and its solution
     tmp/main --number 1 --out board         # also saves board/problem-1.svg and board/solution-1.svg
     tmp/main --number 2 --cards 6 --trumps notrump
+    tmp/main --number 1 --variations        # also answers the other defenses to the winning lead
 
 Pin up the problem this week, and the solution next week. The solution has the diagram, the main
 line and a defense to each wrong lead.
+
+`--variations` answers every other card that West or East could play in the main line, good or bad.
+Only the main line branches: after the changed card, a variation shows just one of the best defenses.
+A defense that changes none of North's or South's cards, and no trick's winner, gets just a row in a
+closing list. With `--out`, the answers are also saved as variations-1-1.svg, variations-1-2.svg and
+so on, on as many pages of A4 as they need. Saving a number replaces all of its pictures, so a save
+without `--variations` removes its pages.
 
 | Option | What it sets | Default |
 |-|-|-|
 | `-n`, `--number` | which problem to make. The same number and options give the same problem | one at random |
 | `-c`, `--cards` | the cards in each hand, from 4 to 8 | 5 |
 | `-t`, `--trumps` | `spades`, `hearts`, `diamonds`, `clubs` or `notrump` | chosen by the number |
-| `-o`, `--out` | a folder to save the two pictures in | nothing is saved |
+| `--variations` | whether to answer the other defenses | they're left out |
+| `-o`, `--out` | a folder to save the pictures in | nothing is saved |
 
 Five cards usually take under a second, and eight take from a second to a minute. It exits with 2
 for a wrong option, and with 1 if it can't save the pictures or print.
@@ -40,11 +49,17 @@ For every problem that it makes:
   West does.
 - The main line leads the lowest of the winning cards, and ends with exactly the promised tricks.
   There's a defense to every wrong lead, which ends with fewer. After the lead, neither side could
-  have done better at any point of a line.
+  have done better at any point of those lines.
 - When a line is split into tricks, every play is there in order, and each trick names its real
   winner. North's and South's tricks add up to the line's result.
-- After the lead, a play gets a "!" exactly when every card but its equals would cost its side a
-  trick, and the obvious card is one of those.
+- After the lead of the main line or of a wrong lead's, a play gets a "!" exactly when every card but
+  its equals would cost its side a trick, and the obvious card is one of those.
+- With `--variations`, every other card that a defender could play in the main line is answered
+  exactly once, counting equivalent cards as one, and nothing else is. The answers with a line, and
+  those in the closing list, are each in order of place in the main line, suit and rank.
+- An answer is the main line, with its "!"s, up to the lowest of those cards, which has none. From
+  there neither side could do better, and plays get a "!" by the rule above. North and South win at
+  least the promised tricks.
 - Each twist that the solution names, such as a duck or a winner that's thrown away, happens in the
   main line.
 - A card that's said to be thrown away as a top winner is never under an opponent's higher card of
@@ -67,6 +82,8 @@ The proofs start after the options are read, and stop before the problem is put 
   - that the solution raises just the winning lead, and that the problem singles out no card and
     says nothing but the task and the rules;
   - each grid's heading, columns, arrows, shading and "!"s, and the legend;
+  - that the pages of variations, read in order, give exactly the text's section, with the changed
+    card framed, and that each is A4 and has its number, the deal, the lead and the legend;
   - that nothing is off the page, and no word or suit is covered, tiny or faint.
 
   They use no browser. The widths of letters are estimates for Times, and the suits' shapes are
@@ -75,14 +92,16 @@ The proofs start after the options are read, and stop before the problem is put 
 - **The text.** Its hands, lines, headings and sentences are read back in the same way. The main line
   is replayed to check that each sentence of the explanation is true, and names the cards and players
   that the line shows.
+- Which defenses make no difference.
 - That the search ends. It has no time limit.
 - That every suit has two cards or more, and which ranks they get. Equivalent cards in a deal have
   neighboring ranks.
 - Which card is the obvious one, the score for surprise, and that no twist goes unnoticed.
-- Saving the files. A saved problem has its own solution beside it after a simulated kill, power loss
-  or disk error, and when two runs save at once.
+- Saving the files. A saved problem has its own solution and pages beside it, and no other pages of
+  its number, after a simulated kill, power loss or disk error, and when two runs save at once. If a
+  picture can't be written, all stay as they were.
 - The options, and that a number gives the same problem again. test/numbers.sh pins the deals, lines
   and "!"s of about 130 problems, so that a new version keeps them.
 
-The tests also compare the solver, the lines, the rule about top winners and what's printed and
-drawn with a slow, separate card player (src/model.tests).
+The tests also compare the solver, the lines, the other defenses, the rule about top winners and
+what's printed and drawn with a slow, separate card player (src/model.tests).

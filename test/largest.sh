@@ -22,3 +22,18 @@ height=$(sed -n '1s/.* height="\([0-9]*\)".*/\1/p' board/solution-5.svg)
 lowest=$(sed -n 's/^<g transform="translate([0-9]* \([0-9]*\)).*/\1/p' board/solution-5.svg | sort -n | tail -n 1)
 [ "$lowest" -gt 1188 ]
 [ "$height" -gt $((lowest + 22)) ]
+
+# With --variations, its pages show the deal and each line that's printed, and stay A4.
+"$PROGRAM" --number 5 --cards 8 --variations --out board > printed
+answers=$(grep -c '^If ' printed)
+pages=$(ls board | grep -c '^variations-5-')
+[ "$pages" -gt 1 ]
+[ "$(cat board/variations-5-*.svg | grep -c aria-label)" = $((32 * pages + 32 * answers)) ]
+for page in $(seq 1 "$pages"); do
+  grep -q 'viewBox="0 0 840 1188"' "board/variations-5-$page.svg"
+  grep -q ">page $page of $pages<" "board/variations-5-$page.svg"
+done
+
+# A save without the option removes them, and leaves the other number's pictures.
+"$PROGRAM" --number 5 --cards 4 --out board > printed
+[ "$(ls -A board | tr '\n' ' ')" = 'problem-2.svg problem-5.svg solution-2.svg solution-5.svg ' ]
