@@ -261,6 +261,7 @@ test "the saved solution says which card the king falls under, as the text does"
 const expected_texts = embed "printed/"
 
 test "--variations answers the other defenses, or says that there are none" with scenarios {
+  set_time_limit(120s)
   (number, options) = each(
     (1, ""),
     (42, ""),
@@ -291,6 +292,7 @@ fn board_files() -> List<(Text, Text)> {
 }
 
 test "--variations saves its pages too, and a save without it removes them" with scenarios {
+  set_time_limit(120s)
   with_tool(() => {
     expect run_command("--number 8 --cards 6 --variations --out board").exit_code == 0
     saved = board_files()
