@@ -1,7 +1,11 @@
 # Notes
 
 ## Open questions
-None.
+- **Should there be a hint when it would leave only the winning lead?** Today there's none, in the
+  text or the picture, and the run is as without `--hint`. In No. 428 South has the ♥2 and four
+  clubs, so "don't lead a club" would give the answer away on the notice board, against rule 7. The
+  ticket for hints makes an exception only for a hand of one suit. This one affects about one problem
+  in 100 with five cards, and one in 40 with four.
 
 ## Rules that must always hold
 1. Every hand has the same number of cards, and no card is in two hands.
@@ -25,6 +29,9 @@ None.
 13. With `--variations`, every other card that a defender could play in the main line is answered
     exactly once, by legal play that wins at least the promised tricks.
 14. The pages of variations show every answer in full, as the text has it.
+15. A hint never steers a member away from the winning lead.
+16. The text and the problem's picture give the same hint.
+17. A number has the same deal, solution and variations with a hint as without.
 
 ## Other rules
 - Each hand has 4 to 8 cards, and 5 unless you ask.
@@ -69,6 +76,13 @@ None.
 - Each page of variations shows the problem's number, its own number, the deal with its winning lead
   and trumps, and the legend. There's at least one page. A line's grid is as large as a wrong lead's,
   is never split between pages, and has a frame around the defender's changed card.
+- A hint crosses off the suit in which South has the most cards, of those that the winning lead isn't
+  in, even if it's trumps. Every card counts, equivalent or not, and a tie goes to the first of
+  ♠ ♥ ♦ ♣.
+- There's no hint if South has only one suit, or if it would leave only the winning lead and its
+  equivalents. The run is then as without the option.
+- The hint comes straight after the question, in the text and in the problem's picture, where it's
+  smaller than the question and marks no card. The solution and the variations don't mention it.
 - Every suit has at least two cards in the deal. Its high cards run down from the ace, and the rest
   run down to the two.
 - Two numbers can give the same problem, or the same but for the suits. That's common with four cards,
