@@ -116,3 +116,19 @@ pub fn Table.story(self, line: [Card]) -> (List<Card>, List<Card>, List<Int>) {
 
   (south, north, winners)
 }
+
+// The suit that South is told not to lead, unless that would leave no way to go wrong.
+pub fn Table.hint(self) -> Suit? {
+  (leads, goal) = (@choices(), @best_result())
+  winning = leads.filter(lead => @after(lead).best_result() == goal)
+  var named: Suit? = none, most = 0
+  for suit in [Suit.spades, Suit.hearts, Suit.diamonds, Suit.clubs] {
+    held = leads.count(lead => lead.suit == suit)
+    if held > most and winning.all(lead => lead.suit != suit) {
+      named = suit
+      most = held
+    }
+  }
+
+  if leads.filter(lead => lead.suit != named) == winning { none } else { named }
+}
