@@ -6,8 +6,8 @@ import ./problem { Problem }
 import ./variations { Variations }
 import ./wording
 
-pub fn problem_text(number: Int, start: Position, goal: Int) -> Text {
-  """
+pub fn problem_text(number: Int, start: Position, goal: Int, hint: Suit? = none) -> Text {
+  text = """
     {wording.title}, No. {number}
 
     {diagram(start)}
@@ -16,6 +16,7 @@ pub fn problem_text(number: Int, start: Position, goal: Int) -> Text {
     {wording.question}
 
     """
+  if hint is some(suit) { "{text}{wording.hint(suit)}\n" } else { text }
 }
 
 pub fn solution_text(posed: Problem, others: Variations? = none) -> Text {

@@ -53,6 +53,13 @@ test "a throw-in, from the diagram to the last defense" {
     """
 }
 
+test "a hint is a line of its own after the question, and names even trumps" {
+  suit = each(Suit.all)
+  start = random_deal(1, 5, suit)
+  expect problem_text(7, start, 3, suit)
+    == problem_text(7, start, 3) + "Hint: don't lead a {suit.name.trim_suffix("s")}.\n"
+}
+
 test "equals are named together" {
   posed = problem.pose(deal_of("S3 S2 H3 H2 / SK S4 D3 D2 / SA SQ D5 D4 / HA HK DA DK"))
   expect solution_text(posed).starts_with("Solution: Lead the ♠3 or ♠2!\n")

@@ -1,6 +1,6 @@
 // Lays out the pages that go on the notice board.
 import markup
-import ./cards { Cards }
+import ./cards { Cards, Suit }
 import ./drawing {
   Style, card_table, faint_ink, felt, label, margin, page_height, page_width, placed,
 }
@@ -10,10 +10,16 @@ import ./trick_grid
 import ./wording
 
 // This is given the deal and not the Problem, so that it has no answer to give away.
-pub fn problem_sheet(number: Int, start: Position, goal: Int) -> Text {
+pub fn problem_sheet(number: Int, start: Position, goal: Int, hint: Suit? = none) -> Text {
   middle = page_width / 2
   plain = Style { size: 20, anchor: :center }
   small = Style { ..plain, size: 16, color: faint_ink }
+  hint_label: Html = if hint is some(suit) {
+    label(wording.hint(suit), middle, 1067, Style { ..plain, size: 24 })
+  } else {
+    ""
+  }
+
   drawing.sheet("{wording.title}, No. {number}", page_height, [
     label(wording.title, middle, 106, Style { ..plain, size: 56, color: felt, is_bold: true }),
     label("Problem No. {number}", middle, 148, Style { ..plain, color: faint_ink }),
@@ -21,6 +27,7 @@ pub fn problem_sheet(number: Int, start: Position, goal: Int) -> Text {
     label(wording.trumps(start), middle, 922, Style { ..plain, size: 28 }),
     label(wording.task(start, goal), middle, 964, plain),
     label(wording.question, middle, 1030, Style { ..plain, size: 36, color: felt, is_bold: true }),
+    hint_label,
     label(
       "Play goes clockwise, and everyone sees all the cards. Follow suit if you can.",
       middle,

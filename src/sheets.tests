@@ -6,7 +6,7 @@ import ./helpers {
 import ./maker { HandSize }
 import ./lines { Line }
 import ./model
-import ./page { Page, page_of }
+import ./page { Area, Page, page_of }
 import ./reader {
   DrawnCard, DrawnHand, DrawnPlay, Side, captions_on, grids_on, legend_on, table_on,
 }
@@ -150,6 +150,34 @@ test "the problem sheet sets the task, and says nothing else" (seed: u32) {
     "The highest trump wins, or else the highest card of the suit led. The winner leads next.",
     "Neighboring cards in one hand, such as a king and queen, count as one lead.",
   ]
+}
+
+test "a hint goes between the question and the small print, and changes nothing else" (
+  seed: u32,
+  size: HandSize,
+  trump: Suit?,
+  suit: Suit,
+) {
+  start = random_deal(seed, size, trump)
+  hinted = page_of(problem_sheet(12, start, 3, suit))
+  expect hinted.blemishes() == []
+
+  at = hinted.marks.find_where(
+    mark => mark.words() == "Hint: don't lead a {suit.name.trim_suffix("s")}."
+  ) else panic("there's no hint")
+  var rest = copy hinted
+  hint = rest.marks.remove(at).area
+  expect rest == page_of(problem_sheet(12, start, 3))
+
+  question = area_of(hinted, "Only one lead succeeds.")
+  small_print = area_of(hinted, "Play goes clockwise")
+  expect question.bottom < hint.top and hint.bottom < small_print.top
+  expect small_print.height() < hint.height() < question.height()
+}
+
+fn area_of(drawn: Page, first_words: Str) -> Area {
+  drawn.marks.first_where(mark => (mark.words() else "").starts_with(first_words))?.area
+    else panic("those words aren't drawn")
 }
 
 // The rows that should be drawn for a line. The model says who played each card, who led and who

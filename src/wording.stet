@@ -1,5 +1,5 @@
 // The sentences that the printed text and the pictures share.
-import ./cards { Card, Cards }
+import ./cards { Card, Cards, Suit }
 import ./equals { equals_of }
 import ./lines { Line }
 import ./play { Position }
@@ -21,6 +21,13 @@ pub fn task(start: Position, goal: Int) -> Text {
   size = start.tricks_left
   tricks = if goal == size { "all {size} tricks" } else { "{goal} of the {size} tricks" }
   "South leads. North and South must win {tricks} against any defense."
+}
+
+pub table hint(crossed_off: Suit) -> Str {
+  :spades   => "Hint: don't lead a spade."
+  :hearts   => "Hint: don't lead a heart."
+  :diamonds => "Hint: don't lead a diamond."
+  :clubs    => "Hint: don't lead a club."
 }
 
 // Names a set of equals, as in "♠K or ♠Q".
