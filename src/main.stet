@@ -3,6 +3,7 @@ import cli
 import io
 import random
 import ./cards { Suit }
+import ./hint { hint_for }
 import ./maker { HandSize }
 import ./printout
 import ./problem { Problem }
@@ -16,6 +17,7 @@ data Options {
   number: Number?,      // which problem to make (default: one at random)
   cards: HandSize = 5,  // cards in each hand, from 4 to 8
   trumps: Trumps?,      // the trumps, if the number is not to choose them
+  hint: Bool,           // cross off a suit that the winning lead isn't in
   variations: Bool,     // also answer the other defenses to the winning lead
   out: cli.File?,       // also save the pictures in this folder, as SVG
 }
@@ -46,9 +48,9 @@ fn usual_trump(number: Number) -> Suit? {
   if rng.chance(0.5) { none } else { rng.choice(Suit.all) }
 }
 
-fn pictures_of(number: Number, posed: Problem, others: Variations?) -> Pictures {
+fn pictures_of(number: Number, posed: Problem, hint: Suit?, others: Variations?) -> Pictures {
   Pictures {
-    problem: sheets.problem_sheet(number, posed.start, posed.goal),
+    problem: sheets.problem_sheet(number, posed.start, posed.goal, hint),
     solution: sheets.solution_sheet(number, posed),
     pages: if others is some(found) { variation_pages.pages(number, posed, found) } else { [] },
   }
@@ -59,13 +61,14 @@ fn main() -> u8 {
   number = options.number else (1 + Random.below(max_random_number))
   trump = if options.trumps is some(chosen) { chosen.suit } else { usual_trump(number) }
   posed = maker.make(number, options.cards, trump)
+  hint: Suit? = if options.hint { hint_for(posed) } else { none }
   others: Variations? = if options.variations { variations_of(posed) } else { none }
   if options.out is some(folder) {
-    pictures = pictures_of(number, posed, others)
+    pictures = pictures_of(number, posed, hint, others)
     saving.save(folder.path(), number, pictures) catch e { return io.report(1, "lasttricks: {e}") }
   }
 
-  question = printout.problem_text(number, posed.start, posed.goal)
+  question = printout.problem_text(number, posed.start, posed.goal, hint)
   io.with_stdout(add => add("{question}\n{printout.solution_text(posed, others)}")) catch e {
     return io.report(1, "lasttricks: the output is incomplete: {e}")
   }

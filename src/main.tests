@@ -260,6 +260,11 @@ test "the saved solution says which card the king falls under, as the text does"
 // All that's printed for some numbers, as the club gave it.
 const expected_texts = embed "printed/"
 
+fn expected_text(file: Str) -> Text {
+  expected_texts.first_where(((name, _)) => name == file)?.1.utf8()
+    else panic("there's no such text")
+}
+
 test "--variations answers the other defenses, or says that there are none" with scenarios {
   set_time_limit(120s)
   (number, options) = each(
@@ -271,7 +276,7 @@ test "--variations answers the other defenses, or says that there are none" with
     (12, "--trumps hearts"),
     (8, "--cards 6"),
   )
-  expected = expected_texts.first_where(((name, _)) => name == "{number}.txt")?.1.utf8()
+  expected = expected_text("{number}.txt")
   with_tool(() => {
     run = run_command("--number {number} {options} --variations")
     expect (run.exit_code, run.stderr) == (0, "")
@@ -322,5 +327,67 @@ test "two runs take turns if only one of them saves pages" with scenarios {
   (paged, plain) = ("-n 11 -c 4 -t hearts --variations -o board", "-n 11 -c 4 -t spades -o board")
   with_tool(() => {
     if each(true, false) { check_concurrent(paged, plain) } else { check_concurrent(plain, paged) }
+  })
+}
+
+test "--hint crosses off a suit, unless South has only one" with scenarios {
+  (number, options) = each(
+    (1, ""),
+    (2, ""),
+    (13, ""),
+    (11, "--trumps spades"),
+    (286, "--cards 4"),
+    (10, "--variations"),
+  )
+  with_tool(() => {
+    run = run_command("--number {number} {options} --hint")
+    expect (run.exit_code, run.stderr) == (0, "")
+    expect run.stdout == expected_text("hint-{number}.txt")
+  })
+}
+
+fn hints_in(svg: Str) -> List<Text> {
+  captions_on(page_of(svg)).filter(caption => caption.starts_with("Hint"))
+}
+
+test "--hint is on the saved problem, and a save without it takes it off" with scenarios {
+  set_time_limit(120s)
+  (hint, expected) = ("Hint: don't lead a diamond.", expected_text("hint-4.txt"))
+  with_tool(() => {
+    hinted = run_command("--number 4 --cards 6 --hint --out board")
+    expect (hinted.exit_code, hinted.stdout) == (0, expected)
+    expect hints_in(saved_pair(4).0 else "") == [hint]
+
+    plain = run_command("--number 4 --cards 6 --out board")
+    expect (plain.exit_code, plain.stdout) == (0, expected.replace("{hint}\n", ""))
+    expect hints_in(saved_pair(4).0 else "") == []
+  })
+}
+
+test "the text and the problem's picture get the same hint, and nothing else changes"
+    with scenarios {
+  number = each(1..=8)
+  with_tool(() => {
+    plain = run_command("-n {number} -c 4 --variations --out board")
+    plain_files = board_files()
+    hinted = run_command("-n {number} -c 4 --variations --out board --hint")
+    hinted_files = board_files()
+    expect (plain.exit_code, hinted.exit_code) == (0, 0)
+
+    [hint] = hints_in(hinted_files[0].1) else panic("the problem doesn't have one hint")
+    expect hinted.stdout == plain.stdout.replace("Which?\n", "Which?\n{hint}\n")
+    expect hinted_files[1..] == plain_files[1..]
+  })
+}
+
+// South has one suit in No. 286. In the others, crossing one off would leave only the answer.
+test "with no hint to give, the run is as without the option" with scenarios {
+  set_time_limit(120s)
+  options = each("-n 286 -c 4", "-n 428", "-n 32", "-n 212 -c 4")
+  with_tool(() => {
+    plain = run_command("{options} --out board")
+    plain_files = board_files()
+    expect run_command("{options} --out board --hint") == plain and plain.exit_code == 0
+    expect board_files() == plain_files
   })
 }

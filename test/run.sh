@@ -8,6 +8,7 @@ cmp first second
 grep -q '^Solution: Lead the ' first
 
 "$PROGRAM" --help | grep -q usage
+"$PROGRAM" --help | grep -q -e '--hint  *cross off a suit'
 
 code=0
 "$PROGRAM" --cards 9 2> err || code=$?
