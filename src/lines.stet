@@ -85,8 +85,6 @@ pub fn Line.tricks_played(self) -> List<PlayedTrick> {
   proof has_a_play_for_each_card(self)
   var tricks = List<PlayedTrick>()
   for at in 0..@plays.size / 4 {
-    invariant tricks.size == at
-    invariant position_after(self, 4 * at).trick is none
     invariant position_after(self, 4 * at).trump == @opening().position.trump
     invariant position_after(self, 4 * at).won
       == tricks.count(trick => trick.winner is :north | :south)

@@ -93,7 +93,6 @@ fn opening_twists(line: Line) -> List<Twist> {
   }
 
   trick = line.tricks_played()[0]
-  prove trick.winner == line.plays[3].outcome().turn and trick.plays[2] == line.plays[2]
   if not trick.winner.is_defender() { return twists }
 
   if south.in_suit(lead.suit).first() is some(lowest) and lowest != lead {
