@@ -10,10 +10,15 @@ solves it, and swaps cards until the winning lead is surprising.
     tmp/main                                # prints a new problem, and its solution
     tmp/main --number 1 --out board         # also saves board/problem-1.svg and board/solution-1.svg
     tmp/main --number 2 --cards 6 --trumps notrump
+    tmp/main --number 1 --hint              # adds "Hint: don't lead a club."
     tmp/main --number 1 --variations        # also answers the other defenses to the winning lead
 
 Pin up the problem this week, and the solution next week. The solution has the diagram, the main
 line and a defense to each wrong lead.
+
+`--hint` helps newer members by crossing off South's longest suit that the winning lead isn't in. The
+hint comes under the question, in the text and in the problem's picture. There's none if South has
+only one suit, or if it would leave only the winning lead, as in No. 428.
 
 `--variations` answers every other card that West or East could play in the main line, good or bad.
 Only the main line branches: after the changed card, a variation shows just one of the best defenses.
@@ -27,6 +32,7 @@ without `--variations` removes its pages.
 | `-n`, `--number` | which problem to make. The same number and options give the same problem | one at random |
 | `-c`, `--cards` | the cards in each hand, from 4 to 8 | 5 |
 | `-t`, `--trumps` | `spades`, `hearts`, `diamonds`, `clubs` or `notrump` | chosen by the number |
+| `--hint` | whether to cross off a suit | there's no hint |
 | `--variations` | whether to answer the other defenses | they're left out |
 | `-o`, `--out` | a folder to save the pictures in | nothing is saved |
 
@@ -60,6 +66,10 @@ For every problem that it makes:
 - An answer is the main line, with its "!"s, up to the lowest of those cards, which has none. From
   there neither side could do better, and plays get a "!" by the rule above. North and South win at
   least the promised tricks.
+- No card of the suit that a hint crosses off can make the goal, and South still has a wrong lead in
+  another suit.
+- That suit is South's longest that the winning lead isn't in, or the first of ♠ ♥ ♦ ♣ in a tie. The
+  hint is left out only if there's no such suit, or if it would leave no wrong lead.
 - Each twist that the solution names, such as a duck or a winner that's thrown away, happens in the
   main line.
 - A card that's said to be thrown away as a top winner is never under an opponent's higher card of
@@ -80,7 +90,8 @@ The proofs start after the options are read, and stop before the problem is put 
   as a club member would (src/reader.tests), without its hidden labels. They check:
   - each hand's place, name, ranks and suits, and the trump marker;
   - that the solution raises just the winning lead, and that the problem singles out no card and
-    says nothing but the task and the rules;
+    says nothing but the task, the rules and any hint;
+  - that a hint lies between the question and the small print, and is between them in size;
   - each grid's heading, columns, arrows, shading and "!"s, and the legend;
   - that the pages of variations, read in order, give exactly the text's section, with the changed
     card framed, and that each is A4 and has its number, the deal, the lead and the legend;
@@ -92,6 +103,7 @@ The proofs start after the options are read, and stop before the problem is put 
 - **The text.** Its hands, lines, headings and sentences are read back in the same way. The main line
   is replayed to check that each sentence of the explanation is true, and names the cards and players
   that the line shows.
+- That the text and the picture name the hint's suit, and that `--hint` changes nothing else.
 - Which defenses make no difference.
 - That the search ends. It has no time limit.
 - That every suit has two cards or more, and which ranks they get. Equivalent cards in a deal have
@@ -103,5 +115,5 @@ The proofs start after the options are read, and stop before the problem is put 
 - The options, and that a number gives the same problem again. test/numbers.sh pins the deals, lines
   and "!"s of about 130 problems, so that a new version keeps them.
 
-The tests also compare the solver, the lines, the other defenses, the rule about top winners and
-what's printed and drawn with a slow, separate card player (src/model.tests).
+The tests also compare the solver, the lines, the other defenses, the hint, the rule about top winners
+and what's printed and drawn with a slow, separate card player (src/model.tests).

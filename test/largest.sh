@@ -34,6 +34,16 @@ for page in $(seq 1 "$pages"); do
   grep -q ">page $page of $pages<" "board/variations-5-$page.svg"
 done
 
-# A save without the option removes them, and leaves the other number's pictures.
+# With --hint too, the text and the problem's picture each gain a line, and the rest stay the same.
+"$PROGRAM" --number 5 --cards 8 --variations --hint --out hinted > with_hint
+grep -qx "Hint: don't lead a diamond\." with_hint
+grep -v '^Hint: ' with_hint | cmp - printed
+grep -q '>Hint: don.*t lead a diamond\.<' hinted/problem-5.svg
+grep -v '>Hint: ' hinted/problem-5.svg | cmp - board/problem-5.svg
+for picture in board/solution-5.svg board/variations-5-*.svg; do
+  cmp "$picture" "hinted/${picture#board/}"
+done
+
+# A save without --variations removes its pages, and leaves the other number's pictures.
 "$PROGRAM" --number 5 --cards 4 --out board > printed
 [ "$(ls -A board | tr '\n' ' ')" = 'problem-2.svg problem-5.svg solution-2.svg solution-5.svg ' ]
