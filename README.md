@@ -36,53 +36,69 @@ without `--variations` removes its pages.
 | `--variations` | whether to answer the other defenses | they're left out |
 | `-o`, `--out` | a folder to save the pictures in | nothing is saved |
 
-Five cards usually take under a second, and eight take from a second to a minute. It exits with 2
-for a wrong option, and with 1 if it can't save the pictures or print.
+Five cards usually take under a second. Eight usually take several seconds, and now and then over a
+minute. It exits with 2 for a wrong option, and with 1 if it can't save the pictures or print.
 
 ## What's proved
 
-For every problem that it makes:
-- Each hand has the number of cards that was asked for, and no card is in two of them. The trumps
-  are those that were asked for.
-- Every play in a line is a card that the player holds, and follows suit when it can. The highest
-  trump wins, or else the highest card of the suit led, and its player leads next.
-- North and South can win the promised tricks against any defense, and can't be sure of one more.
-  That's more than half of the tricks.
-- The lead in the solution does that, and no other lead does, counting equivalent neighboring cards
-  as one. Such cards always lead to the same result. The obvious lead fails.
-- The goal can't be forced by taking one trick after another with top winners. Nor can it be made by
-  leading a top winner, or by a lead on which North plays one, to follow suit or to ruff, whatever
-  West does.
-- The main line leads the lowest of the winning cards, and ends with exactly the promised tricks.
-  There's a defense to every wrong lead, which ends with fewer. After the lead, neither side could
-  have done better at any point of those lines.
-- When a line is split into tricks, every play is there in order, and each trick names its real
-  winner. North's and South's tricks add up to the line's result.
-- After the lead of the main line or of a wrong lead's, a play gets a "!" exactly when every card but
-  its equals would cost its side a trick, and the obvious card is one of those.
-- With `--variations`, every other card that a defender could play in the main line is answered
-  exactly once, counting equivalent cards as one, and nothing else is. The answers with a line, and
-  those in the closing list, are each in order of place in the main line, suit and rank.
-- An answer is the main line, with its "!"s, up to the lowest of those cards, which has none. From
-  there neither side could do better, and plays get a "!" by the rule above. North and South win at
-  least the promised tricks.
-- No card of the suit that a hint crosses off can make the goal, and South still has a wrong lead in
-  another suit.
-- That suit is South's longest that the winning lead isn't in, or the first of ♠ ♥ ♦ ♣ in a tie. The
-  hint is left out only if there's no such suit, or if it would leave no wrong lead.
-- Each twist that the solution names, such as a duck or a winner that's thrown away, happens in the
-  main line.
-- A card that's said to be thrown away as a top winner is never under an opponent's higher card of
-  its suit that's winning the trick. One that's said to be played under an opponent's card is lower
-  in the same suit, and that card and its player are winning the trick as it's played.
+These rules hold for every problem that it makes. The proofs start after the options are read, and
+stop before the problem is put into words or drawn. In the rules:
+- The *goal* is the number of tricks that the problem promises North and South.
+- A player's cards of one suit are *equivalent* if no card between them is in another hand or is
+  winning the trick. They count as one card, and it's proved that they lead to the same result.
+- A *top winner* is a card that no card in an opponent's hand outranks in its suit. It may still be
+  ruffed.
+- The *obvious* card is the program's guess at what a player would try first (src/instinct.stet).
 
-The proofs start after the options are read, and stop before the problem is put into words or drawn.
-"Obvious" means the legal card that src/instinct.stet picks, which is a guess about how people play.
+**The problem**
+- It has the number of cards and the trumps that were asked for.
+- North and South can make the goal against any defense, and can't be sure of one more trick. The goal
+  is more than half of the tricks.
+- The solution's lead makes the goal, and no other lead does. It isn't the obvious lead.
+- The goal can't be forced by taking one trick after another with top winners.
+- The winning lead isn't a top winner. West also has a reply to it after which North can't make the
+  goal by following suit or ruffing with a top winner on that trick. The main line may show another
+  reply, as in No. 502.
+
+**The lines of play**
+- Every play is a card that the player holds, and follows suit when it can. The highest trump wins,
+  or else the highest card of the suit led, and its player leads next.
+- Each trick has its four plays in order and names its real winner. North's and South's tricks add up
+  to the line's result.
+- The main line starts with the winning lead, the lowest if it has equivalents, and wins exactly the
+  goal. Every wrong lead has a line that wins fewer tricks.
+- After the opening lead of those lines, both sides play as well as they can. A card then gets a "!"
+  exactly when it isn't the obvious one, and any other would cost its side a trick.
+
+**The explanation**
+- Each unusual play that it names, such as holding back a winner or throwing one away, happens in the
+  main line.
+- When it says that a top winner is thrown away, no opponent is winning the trick with a higher card
+  of that suit.
+- When it says that a card is played under an opponent's, that opponent is winning the trick with the
+  card named, which is higher and of the same suit.
+
+**The variations**
+- Every other card that a defender could play in the main line is answered exactly once, and nothing
+  else is.
+- An answer copies the main line, with its "!"s, up to the changed card. That card is the lowest of
+  its equivalents, and has no "!".
+- After it, both sides play as well as they can, and "!"s follow the rule above. North and South make
+  at least the goal.
+- The answers with a line are in order of place in the main line, then suit, then rank. So are those
+  in the closing list.
+
+**The hint**
+- No lead in the suit that it crosses off makes the goal, and South still has a wrong lead in another
+  suit.
+- It names South's longest suit that the winning lead isn't in, or the first of ♠ ♥ ♦ ♣ in a tie.
+- It's left out only if there's no such suit, or if it would leave no wrong lead.
 
 ## What's checked on every run
 
 - A problem has to reach the score for surprise before it's accepted.
-- A deal whose hands differ in size or share a card would stop the program, and not be shown.
+- The four hands are the same size, and no card is in two of them. A deal that broke this rule would
+  stop the program, and not be shown.
 
 ## What's only tested
 
