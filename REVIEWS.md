@@ -40,3 +40,46 @@
 7. **Four-card problems repeat.** Nos. 129 and 404 are the same deal, and Nos. 62 and 70 are the same
    but for the suits. A year of weekly problems has about one chance in five of such a pair. There
    was none among 1,200 problems with five cards.
+
+## 2027-01-09, at 5dd538c: no bug found
+
+A second review of the same code, which looked where the first didn't.
+
+### What I tried
+- **Long endings, high numbers and chosen trumps.** I made 3,270 problems with `--hint --variations
+  --out`, with numbers from 1,000 to 999,999 and every choice of trumps. 480 had 6 cards, 240 had 7
+  and 150 had 8. From each printed deal, a separate solver worked out the goal, the lead, the hint,
+  every line and "!", which defenses make no difference, and each "has to" sentence. It used the
+  program's rule for the obvious card. The text and the pictures' grids all agreed with it. No main
+  line made its goal by just cashing top winners. The most that a run took was 59 s of processor time,
+  and about 100 MB.
+- **An earlier version.** The first finished version, de8c238, gives the same deals, lines and "!"s
+  for 680 of those problems, of every size.
+- **Printing.** I printed five sheets from Chromium to PDF. With its usual margins, a problem, a
+  five-card solution and a page of variations each fit one sheet of A4. See 1 and 2 below for the rest.
+- **Read-only files,** as root without its right to override permissions. With a read-only problem,
+  solution, page or folder, the save fails with 1 and changes nothing.
+- **Other things in the folder.** I tried names that aren't UTF-8, 200,000 other files, a hard link to
+  a picture, a link in a draft's place, and paths through `..` and links. Nothing was lost, and a
+  replaced picture keeps its permissions.
+- **Options and surroundings.** I tried repeated, joined and misspelled options, other locales, an
+  empty environment and one core. 200 runs without `--number`, ten at a time, chose 200 numbers.
+- **The given cases.** All 24 print what's expected.
+
+### For the owner to decide
+The first review's seven still stand. These are new:
+1. **A long solution can print with a trick cut in half.** `--number 5 --cards 8 --out board` saves a
+   solution that Chromium prints on two sheets of A4. The break runs through the first trick of
+   "♣5? Only 4 tricks", and the legend is on the second sheet. NOTES.md allows a longer page, but
+   README.md doesn't mention it. All 150 solutions with eight cards were longer than A4, and 54 were
+   about as long as this one. With seven cards, 43 of 240 were a little longer than A4. With fewer,
+   none was.
+2. **On US Letter paper, even the problem takes two sheets.** For `--number 8`, Chromium puts the last
+   two lines of the rules on the second. The pictures have A4's proportions but no size on paper, so
+   they also run onto a second sheet of A4 if the margins are set to none.
+3. **"The only card that will do" can mean less than a member would think.** A "!" is judged against
+   its line's result, as NOTES.md says, but the only target that the sheet sets is the goal. In No. 8
+   the goal is 3. After the wrong lead of the ♦2, West's ♦K at trick 4 gets a "!", though the ♣Q also
+   beats the goal, by holding North and South to 2 tricks and not 1. Of 1,200 problems with five cards,
+   629 have such a "!". In 253, a variation has the like for North or South: after No. 8's "If East
+   plays the ♣A to trick 2", South's ♣2 gets a "!", though the ♦2 also makes the goal.
