@@ -391,3 +391,13 @@ test "with no hint to give, the run is as without the option" with scenarios {
     expect board_files() == plain_files
   })
 }
+
+test "the sheets of No. 8 with six cards say which No. 8 they are" with scenarios {
+  set_time_limit(120s)
+  line = "Made with --number 8 --cards 6 --trumps notrump"
+  with_tool(() => {
+    printed = run_command("--number 8 --cards 6 --out board").stdout
+    expect printed.lines()[..3] == ["Win the Last Tricks, No. 8", line, ""]
+    expect board_files().map(((_, svg)) => captions_on(page_of(svg)).has(line)) == [true, true]
+  })
+}
