@@ -401,3 +401,36 @@ test "the sheets of No. 8 with six cards say which No. 8 they are" with scenario
     expect board_files().map(((_, svg)) => captions_on(page_of(svg)).has(line)) == [true, true]
   })
 }
+
+// The options in the one line that says how a text or a picture was made.
+fn options_on(rows: [Str]) -> Text {
+  [options] = rows.filter_map(row => row.strip_prefix("Made with "))
+    else panic("it doesn't say how it was made, or says so twice")
+  options
+}
+
+test "the options on any sheet are enough to make its problem again" (
+  number: Number?,
+  trumps: Trumps?,
+  hint: Bool,
+  variations: Bool,
+) with scenarios {
+  set_time_limit(120s)
+  var typed = "-c 4", extras = ""
+  if number is some(chosen) { typed += " -n {chosen}" }
+  if trumps is some(chosen) { typed += " -t {chosen.name}" }
+  if hint { extras += " --hint" }
+  if variations { extras += " --variations" }
+  with_tool(() => {
+    first = run_command("{typed}{extras} --out board")
+    saved = board_files()
+    options = options_on(first.stdout.lines())
+    ["--number", _, "--cards", _, "--trumps", _] =
+      options.words().list() else panic("an option is left to a default")
+    expect saved.size >= 2
+    for (_, svg) in saved { expect options_on(captions_on(page_of(svg))) == options }
+
+    expect run_command("{options}{extras} --out board") == first
+    expect board_files() == saved
+  })
+}
