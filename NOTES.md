@@ -32,6 +32,7 @@
 15. A hint never steers a member away from the winning lead.
 16. The text and the problem's picture give the same hint.
 17. A number has the same deal, solution and variations with a hint as without.
+18. The options on a sheet make that same problem again.
 
 ## Other rules
 - Each hand has 4 to 8 cards, and 5 unless you ask.
@@ -83,6 +84,9 @@
   equivalents. The run is then as without the option.
 - The hint comes straight after the question, in the text and in the problem's picture, where it's
   smaller than the question and marks no card. The solution and the variations don't mention it.
+- The "Made with" line always gives `--number`, `--cards` and `--trumps`, in that form and order,
+  whether they were typed or not, and no other option. It comes straight after the text's title, and
+  in small print at the foot of every picture.
 - Every suit has at least two cards in the deal. Its high cards run down from the ace, and the rest
   run down to the two.
 - Two numbers can give the same problem, or the same but for the suits. That's common with four cards,

@@ -14,7 +14,10 @@ solves it, and swaps cards until the winning lead is surprising.
     tmp/main --number 1 --variations        # also answers the other defenses to the winning lead
 
 Pin up the problem this week, and the solution next week. The solution has the diagram, the main
-line and a defense to each wrong lead.
+line and a defense to each wrong lead. One number gives different problems with different options, so
+the text and every picture say what to type to get theirs again:
+
+    Made with --number 8 --cards 6 --trumps notrump
 
 `--hint` helps newer members by crossing off South's longest suit that the winning lead isn't in. The
 hint comes under the question, in the text and in the problem's picture. There's none if South has
@@ -128,8 +131,9 @@ stop before the problem is put into words or drawn. In the rules:
 - Saving the files. A saved problem has its own solution and pages beside it, and no other pages of
   its number, after a simulated kill, power loss or disk error, and when two runs save at once. If a
   picture can't be written, all stay as they were.
-- The options, and that a number gives the same problem again. test/numbers.sh pins the deals, lines
-  and "!"s of about 130 problems, so that a new version keeps them.
+- The options, and that those on the text and on every picture give the same problem again.
+  test/numbers.sh pins the deals, lines and "!"s of about 130 problems, so that a new version keeps
+  them.
 
 The tests also compare the solver, the lines, the other defenses, the hint, the rule about top winners
 and what's printed and drawn with a slow, separate card player (src/model.tests).

@@ -30,13 +30,14 @@ table suit_outline(suit: Suit) -> Str {
   :clubs    => "M-12-8A23 23 0 1 1 12-8A23 23 0 1 1 5 21C6 36 10 44 18 50H-18C-10 44-6 36-5 21A23 23 0 1 1-12-8Z"
 }
 
-// A whole SVG file.
-pub fn sheet(title: Str, height: Int, parts: List<Html>) -> Text {
+// A whole SVG file, with `made_with` in small print in its bottom margin.
+pub fn sheet(title: Str, made_with: Str, height: Int, parts: List<Html>) -> Text {
+  small = Style { size: 13, color: faint_ink, anchor: :center }
   page: Html = """
     <svg xmlns="http://www.w3.org/2000/svg" viewBox="0 0 {page_width} {height}" width="{page_width}" height="{height}" font-family="'Times New Roman', 'Liberation Serif', serif" fill="{ink}">
     <title>{title}</title>
     <rect width="{page_width}" height="{height}" fill="#fffdf6"/>
-    {parts}
+    {parts}{label(made_with, page_width / 2, height - 22, small)}
     </svg>
 
     """

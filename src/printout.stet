@@ -9,6 +9,7 @@ import ./wording
 pub fn problem_text(number: Int, start: Position, goal: Int, hint: Suit? = none) -> Text {
   text = """
     {wording.title}, No. {number}
+    {wording.made_with(number, start)}
 
     {diagram(start)}
     {wording.trumps(start)}

@@ -7,6 +7,7 @@ test "a throw-in, from the diagram to the last defense" {
   posed = problem.pose(deal_of("SA SQ H2 / SK SJ HA / S3 S2 HT / S5 S4 H4"))
   expect problem_text(7, posed.start, posed.goal) == """
     Win the Last Tricks, No. 7
+    Made with --number 7 --cards 3 --trumps notrump
 
                   North
                   ♠ 3 2

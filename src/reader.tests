@@ -159,10 +159,11 @@ fn words_beside(drawn: Page, area: Area) -> Text {
 
 fn is_level_with(mark: Mark, area: Area) -> Bool { mark.area.top < area.y() < mark.area.bottom }
 
-// The legend is the lowest row on the page.
+// The legend is the row with the lowest arrow on the page.
 fn legend_marks(drawn: Page) -> List<Mark> {
-  lowest = drawn.marks.max_by(mark => mark.area.top) else panic("the page is empty")
-  drawn.marks.filter(mark => is_level_with(mark, lowest.area) and mark.area != drawn.area)
+  arrow = drawn.marks.filter(mark => mark.shape is :arrow).max_by(mark => mark.area.top)
+    else panic("there's no legend")
+  drawn.marks.filter(mark => is_level_with(mark, arrow.area) and mark.area != drawn.area)
 }
 
 pub fn legend_on(drawn: Page) -> List<(Shape, Text)> {

@@ -20,7 +20,7 @@ pub fn problem_sheet(number: Int, start: Position, goal: Int, hint: Suit? = none
     ""
   }
 
-  drawing.sheet("{wording.title}, No. {number}", page_height, [
+  drawing.sheet("{wording.title}, No. {number}", wording.made_with(number, start), page_height, [
     label(wording.title, middle, 106, Style { ..plain, size: 56, color: felt, is_bold: true }),
     label("Problem No. {number}", middle, 148, Style { ..plain, color: faint_ink }),
     placed(card_table(start, Cards.empty()), margin, 180),
@@ -94,5 +94,6 @@ pub fn solution_sheet(number: Int, posed: Problem) -> Text {
 
   y += row_pitch * posed.defenses.size.ceil_div(columns)
   parts.push(placed(trick_grid.legend(), margin, y))
-  drawing.sheet(heading, max(page_height, y + 22 + margin), parts)
+  height = max(page_height, y + 22 + margin)
+  drawing.sheet(heading, wording.made_with(number, posed.start), height, parts)
 }

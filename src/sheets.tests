@@ -149,6 +149,7 @@ test "the problem sheet sets the task, and says nothing else" (seed: u32) {
     "Play goes clockwise, and everyone sees all the cards. Follow suit if you can.",
     "The highest trump wins, or else the highest card of the suit led. The winner leads next.",
     "Neighboring cards in one hand, such as a king and queen, count as one lead.",
+    "Made with --number 12 --cards 5 --trumps diamonds",
   ]
 }
 

@@ -43,7 +43,7 @@ pub fn pages(number: Int, posed: Problem, found: Variations) -> List<Text> {
   faint = Style { size: 20, color: faint_ink }
   List.filled_by(bodies.size, at => {
     count = "page {at + 1} of {bodies.size}"
-    drawing.sheet("{heading}, {count}", page_height, [
+    drawing.sheet("{heading}, {count}", wording.made_with(number, posed.start), page_height, [
       label(heading, margin, 58, faint),
       label(count, page_width - margin, 58, Style { ..faint, anchor: :right }),
       deal_and_lead(posed),

@@ -12,6 +12,13 @@ pub const question = "Only one lead succeeds. Which?"
 pub const find_legend = "the only card that will do, and not the obvious one"
 pub const no_difference = "It makes no difference if:"
 
+// The options that make this deal again. They're read off the deal, so it doesn't matter which of
+// them were typed.
+pub fn made_with(number: Int, start: Position) -> Text {
+  trump = start.trump?.name else "notrump"
+  "Made with --number {number} --cards {start.tricks_left} --trumps {trump}"
+}
+
 pub fn trumps(start: Position) -> Text {
   suit = start.trump else return "There are no trumps."
   "{suit.title} are trumps."

@@ -1,14 +1,14 @@
 #!/bin/sh
 # A problem goes on the board a week before its solution, so a number has to keep its deal, its
 # lines and its "!"s from one version to the next. Each checksum covers all that $PROGRAM prints
-# for some numbers, except the sentences that explain the solution.
+# for some numbers, except the line of options and the sentences that explain the solution.
 set -eu
 
 check() {
   expected=$1 options=$2
   shift 2
   for number in "$@"; do "$PROGRAM" --number "$number" $options; done > printed
-  found=$(sed '/^Solution: /,/^$/{/\.$/d;}' printed | cksum | cut -d ' ' -f 1)
+  found=$(sed '/^Made with /d; /^Solution: /,/^$/{/\.$/d;}' printed | cksum | cut -d ' ' -f 1)
   if [ "$found" != "$expected" ]; then
     echo "a deal or a line has changed, with options '$options', among numbers $*" >&2
     exit 1

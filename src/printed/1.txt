@@ -1,4 +1,5 @@
 Win the Last Tricks, No. 1
+Made with --number 1 --cards 5 --trumps notrump
 
               North
               ♠ 2

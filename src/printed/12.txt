@@ -1,4 +1,5 @@
 Win the Last Tricks, No. 12
+Made with --number 12 --cards 5 --trumps hearts
 
               North
               ♠ J 10

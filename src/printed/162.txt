@@ -1,4 +1,5 @@
 Win the Last Tricks, No. 162
+Made with --number 162 --cards 5 --trumps notrump
 
               North
               ♠ A K 4

@@ -1,4 +1,5 @@
 Win the Last Tricks, No. 246
+Made with --number 246 --cards 5 --trumps clubs
 
               North
               ♠ A 2

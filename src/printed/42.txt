@@ -1,4 +1,5 @@
 Win the Last Tricks, No. 42
+Made with --number 42 --cards 5 --trumps hearts
 
               North
               ♠ K

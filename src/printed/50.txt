@@ -1,4 +1,5 @@
 Win the Last Tricks, No. 50
+Made with --number 50 --cards 4 --trumps diamonds
 
               North
               ♠ -

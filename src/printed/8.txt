@@ -1,4 +1,5 @@
 Win the Last Tricks, No. 8
+Made with --number 8 --cards 6 --trumps notrump
 
               North
               ♠ K Q

@@ -1,4 +1,5 @@
 Win the Last Tricks, No. 10
+Made with --number 10 --cards 5 --trumps hearts
 
               North
               ♠ Q

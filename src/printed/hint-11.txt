@@ -1,4 +1,5 @@
 Win the Last Tricks, No. 11
+Made with --number 11 --cards 5 --trumps spades
 
               North
               ♠ K Q

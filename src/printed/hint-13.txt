@@ -1,4 +1,5 @@
 Win the Last Tricks, No. 13
+Made with --number 13 --cards 5 --trumps diamonds
 
               North
               ♠ A J

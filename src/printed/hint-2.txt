@@ -1,4 +1,5 @@
 Win the Last Tricks, No. 2
+Made with --number 2 --cards 5 --trumps spades
 
               North
               ♠ -

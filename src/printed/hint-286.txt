@@ -1,4 +1,5 @@
 Win the Last Tricks, No. 286
+Made with --number 286 --cards 4 --trumps notrump
 
               North
               ♠ A K 2

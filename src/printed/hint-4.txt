@@ -1,4 +1,5 @@
 Win the Last Tricks, No. 4
+Made with --number 4 --cards 6 --trumps notrump
 
               North
               ♠ 3 2
