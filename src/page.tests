@@ -34,7 +34,10 @@ pub fn Mark.words(self) -> Text? {
 fn Mark.is_ink(self) -> Bool { @shape is :words(_) | :pip(_) | :arrow }
 
 // The marks are in the order that they're painted.
-pub data Page { area: Area, title: Text, marks: List<Mark> }
+pub data Page { area: Area, title: Text, marks: List<Mark>, fits_paper: Bool = false }
+
+// test/printing.py shows that this scales a picture to one sheet, and does nothing on screen.
+const fit_to_paper = `@media print { svg { width: 100vw; height: 100vh } }`
 
 // Where a group puts what's drawn in it.
 data Frame { x: F64 = 0.0, y: F64 = 0.0, scale: F64 = 1.0 }
@@ -90,7 +93,7 @@ pub fn page_of(svg: Str) -> Page {
         frame = (open.last()?.1 else Frame {}).moved_by(tag)
         match tag.name {
           "svg" => page.area = visible_area(tag)
-          "title" | "text" => text = ""
+          "title" | "style" | "text" => text = ""
           "g" | "tspan" => {}
           else => page.marks.push(shape_mark(tag, frame))
         }
@@ -102,6 +105,11 @@ pub fn page_of(svg: Str) -> Page {
         (tag, frame) = open.pop() else panic("nothing is open")
         if tag.name != name { panic("the wrong element is closed") }
         if name == "title" { page.title = text }
+        if name == "style" {
+          if text != fit_to_paper { panic("an unknown style") }
+          page.fits_paper = true
+        }
+
         if name == "text" { page.marks.push(text_mark(tag, frame, text)) }
       }
       :comment(_) => panic("a comment could hide the answer")
@@ -209,6 +217,7 @@ fn brightness(color: Str) -> Int { channels(color).sum() / 3 }
 // Says what a reader couldn't make out, and why.
 pub fn Page.blemishes(self) -> List<Text> {
   var found = List<Text>()
+  if not @fits_paper { found.push("the page may run onto a second sheet") }
   for at, mark in @marks {
     if not @area.holds(mark.area) { found.push("{mark.shape} is off the page") }
     if not mark.is_ink() { continue }
