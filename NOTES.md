@@ -33,6 +33,7 @@
 16. The text and the problem's picture give the same hint.
 17. A number has the same deal, solution and variations with a hint as without.
 18. The options on a sheet make that same problem again.
+19. Every picture prints on one sheet, with nothing cut off or covered.
 
 ## Other rules
 - Each hand has 4 to 8 cards, and 5 unless you ask.
@@ -103,3 +104,5 @@
 - Runs that save in the same folder take turns.
 - Every picture has A4's proportions, but a solution with many long lines gets a longer page. A page
   of variations never does.
+- Printed from Chromium, a picture keeps its proportions, and is centered on one sheet and as large as
+  fits inside the margins. On screen it's 840 pixels wide.

@@ -42,6 +42,12 @@ without `--variations` removes its pages.
 Five cards usually take under a second. Eight usually take several seconds, and now and then over a
 minute. It exits with 2 for a wrong option, and with 1 if it can't save the pictures or print.
 
+## Printing
+
+Open a picture in Chromium and print it, with the scale left at its default. It comes out whole on one
+upright sheet of A4 or US Letter, with the usual margins or none, and as large as fits, so a long
+solution is smaller. Other viewers may need "fit to page".
+
 ## What's proved
 
 These rules hold for every problem that it makes. The proofs start after the options are read, and
@@ -119,6 +125,8 @@ stop before the problem is put into words or drawn. In the rules:
   They use no browser. The widths of letters are estimates for Times, and the suits' shapes are
   compared with copies that were checked by eye. A viewer with neither Times New Roman nor
   Liberation Serif may use a wider font, in which the legend's words run together.
+- **Printing.** test/printing.py prints each kind of picture from Chromium, on both papers and with
+  both margins, and measures it in the PDF. It's skipped on a machine without Chromium.
 - **The text.** Its hands, lines, headings and sentences are read back in the same way. The main line
   is replayed to check that each sentence of the explanation is true, and names the cards and players
   that the line shows.

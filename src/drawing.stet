@@ -30,12 +30,16 @@ table suit_outline(suit: Suit) -> Str {
   :clubs    => "M-12-8A23 23 0 1 1 12-8A23 23 0 1 1 5 21C6 36 10 44 18 50H-18C-10 44-6 36-5 21A23 23 0 1 1-12-8Z"
 }
 
+// A printed picture is given one sheet, whatever its size, and the viewBox keeps its proportions.
+const fit_to_paper: Html = `<style>@media print { svg { width: 100vw; height: 100vh } }</style>`
+
 // A whole SVG file, with `made_with` in small print in its bottom margin.
 pub fn sheet(title: Str, made_with: Str, height: Int, parts: List<Html>) -> Text {
   small = Style { size: 13, color: faint_ink, anchor: :center }
   page: Html = """
     <svg xmlns="http://www.w3.org/2000/svg" viewBox="0 0 {page_width} {height}" width="{page_width}" height="{height}" font-family="'Times New Roman', 'Liberation Serif', serif" fill="{ink}">
     <title>{title}</title>
+    {fit_to_paper}
     <rect width="{page_width}" height="{height}" fill="#fffdf6"/>
     {parts}{label(made_with, page_width / 2, height - 22, small)}
     </svg>
