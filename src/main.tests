@@ -434,3 +434,13 @@ test "the options on any sheet are enough to make its problem again" (
     expect board_files() == saved
   })
 }
+
+// After the wrong lead of the ♦2, the ♣Q would also beat the goal, though by a trick less.
+test "West's ♦K in No. 8 isn't said to be the only card that will do" with scenarios {
+  with_tool(() => {
+    printed = run_command("--number 8").stdout
+    expect printed.contains("W ♦K!")
+    expect printed.lines().last()
+      == "! marks a play that isn't obvious, where any other would cost its side a trick."
+  })
+}
