@@ -1,6 +1,12 @@
 import ./cards { Seat, Suit }
 import ./helpers { card_of, cards_named, deal_of, random_problem }
 import ./model { Table }
+import ./page { page_of }
+import ./printout
+import ./reader { legend_on }
+import ./sheets
+import ./variation_pages
+import ./variations { variations_of }
 
 fn trumps_sentence(trump: Suit?) -> Text { trumps(deal_of("S2 / S3 / S4 / S5", trump)) }
 
@@ -186,4 +192,35 @@ test "a ruff that's too low is played under the opponent's trump" {
     "West is handed the lead before South has cashed a winner.",
     "South has to play the ♥K under East's ♥A.",
   ]
+}
+
+// Whether every card but this one and its equivalents would cost the player's side a trick.
+fn others_cost_a_trick(table: Table, card: Card) -> Bool {
+  tricks = table.after(card).best_result()
+  others = table.runs().filter(run => not run.has(card))
+  not others.is_empty() and others.all(run => {
+    instead = table.after(run[0]).best_result()
+    if table.turn() % 2 == 0 { instead < tricks } else { instead > tricks }
+  })
+}
+
+test "every legend says of a \"!\" what the model finds true of each one" (
+  seed: u32,
+  trump: Suit?,
+) {
+  posed = random_problem(seed, 4, trump)
+  found = variations_of(posed)
+  for line in [posed.main_line] + posed.defenses + found.different {
+    var table = model.table_of(posed.start)
+    for each in line.plays {
+      expect not each.is_find or others_cost_a_trick(table, each.card)
+      table = table.after(each.card)
+    }
+  }
+
+  meaning = "a play that isn't obvious, where any other would cost its side a trick"
+  expect printout.solution_text(posed, found).ends_with("\n! marks {meaning}.\n")
+  for svg in [sheets.solution_sheet(1, posed)] + variation_pages.pages(1, posed, found) {
+    expect legend_on(page_of(svg)).has((:words("!"), meaning))
+  }
 }
