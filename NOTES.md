@@ -67,6 +67,8 @@
   natural one.
 - A "!" marks a play that's the only one to get the line's result, counting equivalent cards as one,
   and that isn't the natural one. A line's opening lead never has one, since the heading judges it.
+  So every legend says that it marks "a play that isn't obvious, where any other would cost its side
+  a trick", though another card may still make or beat the goal.
 - Wherever West or East plays in the main line, each other legal card is another defense, good or
   bad. Equivalent cards count as one, and equivalents of the card played don't count. They come in
   order of their place in the main line, then of suit (♠ ♥ ♦ ♣), and then from low to high.

@@ -38,8 +38,9 @@ pub type Line {
   claim not @plays[@trial_at].is_find
   claim every at in @trial_at + 1..@plays.size { is_marked_rightly(@plays[at], @tricks) }
 
-// A "!" tells the reader that this is the only card that will do, and not the obvious one. So every
-// card but its equals has to cost a trick, and the card that instinct picks has to be among those.
+// A "!" tells the reader that this play isn't obvious, and that any other would cost a trick. So
+// every card but its equals has to cost one, and the card that instinct picks has to be among
+// those.
 spec fn is_marked_rightly(shown: Play, tricks: Int) -> Bool {
   position = shown.position
   is_only_card = every other: Card {

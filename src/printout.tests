@@ -49,7 +49,7 @@ test "a throw-in, from the diagram to the last defense" {
       2. S ♥2     W ♥A     N ♥10    E ♥4     West wins
       3. W ♠K     N ♠3     E ♠5     S ♠Q     West wins
 
-    ! marks the only card that will do, and not the obvious one.
+    ! marks a play that isn't obvious, where any other would cost its side a trick.
 
     """
 }

@@ -243,6 +243,6 @@ test "the solution sheet gives the answer, the reasons, the task and the legend"
     (:arrow, "led"),
     (:panel, "won by North or South"),
     (:panel, "won by East or West"),
-    (:words("!"), "the only card that will do, and not the obvious one"),
+    (:words("!"), "a play that isn't obvious, where any other would cost its side a trick"),
   ]
 }

@@ -9,7 +9,7 @@ import ./variations { Variations }
 
 pub const title = "Win the Last Tricks"
 pub const question = "Only one lead succeeds. Which?"
-pub const find_legend = "the only card that will do, and not the obvious one"
+pub const find_legend = "a play that isn't obvious, where any other would cost its side a trick"
 pub const no_difference = "It makes no difference if:"
 
 // The options that make this deal again. They're read off the deal, so it doesn't matter which of

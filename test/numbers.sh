@@ -1,29 +1,30 @@
 #!/bin/sh
 # A problem goes on the board a week before its solution, so a number has to keep its deal, its
 # lines and its "!"s from one version to the next. Each checksum covers all that $PROGRAM prints
-# for some numbers, except the line of options and the sentences that explain the solution.
+# for some numbers, except the line of options, the legend and the sentences that explain the
+# solution.
 set -eu
 
 check() {
   expected=$1 options=$2
   shift 2
   for number in "$@"; do "$PROGRAM" --number "$number" $options; done > printed
-  found=$(sed '/^Made with /d; /^Solution: /,/^$/{/\.$/d;}' printed | cksum | cut -d ' ' -f 1)
+  found=$(sed '/^Made with /d; /^! marks /d; /^Solution: /,/^$/{/\.$/d;}' printed | cksum | cut -d ' ' -f 1)
   if [ "$found" != "$expected" ]; then
     echo "a deal or a line has changed, with options '$options', among numbers $*" >&2
     exit 1
   fi
 }
 
-check 4031886069 '' 4
-check 1124806894 '' 108
-check 799506455 '' 114
-check 1953282018 '' 146
-check 4161645386 '' 177
-check 3196280643 '' 458
-check 2847566702 '' 463
-check 295082540 '--cards 4' 59
-check 260136395 '' $(seq 1 20)
-check 1470759282 '--cards 4' $(seq 1 50)
-check 2137705492 '--cards 4 --trumps hearts' $(seq 1 50)
-check 984002269 '--cards 6' $(seq 1 3)
+check 2037257983 '' 4
+check 561165778 '' 108
+check 1503013645 '' 114
+check 3246751267 '' 146
+check 4043624226 '' 177
+check 2954225418 '' 458
+check 2323162919 '' 463
+check 947629508 '--cards 4' 59
+check 2825700191 '' $(seq 1 20)
+check 3892995715 '--cards 4' $(seq 1 50)
+check 1329410742 '--cards 4 --trumps hearts' $(seq 1 50)
+check 498245776 '--cards 6' $(seq 1 3)

@@ -93,4 +93,4 @@ If East plays the ♥A or ♥K to trick 2: 3 tricks
 It makes no difference if:
   East plays the ♣K to trick 2
 
-! marks the only card that will do, and not the obvious one.
+! marks a play that isn't obvious, where any other would cost its side a trick.

@@ -59,4 +59,4 @@ It makes no difference if:
   West leads the ♠Q or ♠J to trick 2
   East plays the ♣A or ♣K to trick 3
 
-! marks the only card that will do, and not the obvious one.
+! marks a play that isn't obvious, where any other would cost its side a trick.

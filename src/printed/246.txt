@@ -61,4 +61,4 @@ Main line: 4 tricks
 
 There are no other defenses to the winning lead.
 
-! marks the only card that will do, and not the obvious one.
+! marks a play that isn't obvious, where any other would cost its side a trick.

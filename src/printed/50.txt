@@ -87,4 +87,4 @@ If West plays the ♦K to trick 3: 3 tricks
   3. S ♠2     W ♦K     N ♦A     E ♠10    North wins
   4. N ♦3     E ♠J     S ♣K     W ♦2     North wins
 
-! marks the only card that will do, and not the obvious one.
+! marks a play that isn't obvious, where any other would cost its side a trick.

@@ -172,4 +172,4 @@ If West plays the ♣K to trick 3: 4 tricks
   5. S ♣A     W ♠10    N ♥A!    E ♦5     South wins
   6. S ♠3     W ♠J     N ♠K     E ♦Q     North wins
 
-! marks the only card that will do, and not the obvious one.
+! marks a play that isn't obvious, where any other would cost its side a trick.

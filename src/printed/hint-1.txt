@@ -61,4 +61,4 @@ Main line: 3 tricks
   4. W ♠3     N ♦K     E ♥K     S ♠K     South wins
   5. S ♥2     W ♦Q     N ♦A     E ♥A     East wins
 
-! marks the only card that will do, and not the obvious one.
+! marks a play that isn't obvious, where any other would cost its side a trick.

@@ -102,4 +102,4 @@ It makes no difference if:
   East leads the ♠K to trick 3
   East plays the ♠K to trick 4
 
-! marks the only card that will do, and not the obvious one.
+! marks a play that isn't obvious, where any other would cost its side a trick.

@@ -54,4 +54,4 @@ Main line: 4 tricks
   4. W ♣4     N ♠K     E ♣3     S ♦4     North wins
   5. N ♦K     E ♠2     S ♦Q     W ♣A     East wins
 
-! marks the only card that will do, and not the obvious one.
+! marks a play that isn't obvious, where any other would cost its side a trick.

@@ -54,4 +54,4 @@ Main line: 4 tricks
   4. E ♠2     S ♠K     W ♦A     N ♠A     West wins
   5. W ♣K     N ♣A     E ♠3     S ♦K     South wins
 
-! marks the only card that will do, and not the obvious one.
+! marks a play that isn't obvious, where any other would cost its side a trick.

@@ -61,4 +61,4 @@ Main line: 3 tricks
   4. S ♦2     W ♣Q     N ♦A     E ♠3     East wins
   5. E ♠A     S ♥3     W ♣K     N ♣A     East wins
 
-! marks the only card that will do, and not the obvious one.
+! marks a play that isn't obvious, where any other would cost its side a trick.

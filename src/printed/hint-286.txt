@@ -43,4 +43,4 @@ Main line: 3 tricks
   3. E ♣K     S ♣10    W ♥A     N ♠K     East wins
   4. E ♠3     S ♣J     W ♦A     N ♠A     North wins
 
-! marks the only card that will do, and not the obvious one.
+! marks a play that isn't obvious, where any other would cost its side a trick.

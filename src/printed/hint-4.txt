@@ -76,4 +76,4 @@ Main line: 4 tricks
   5. S ♠K     W ♣2     N ♥K     E ♥3     South wins
   6. S ♦4     W ♣3     N ♥A     E ♦K     East wins
 
-! marks the only card that will do, and not the obvious one.
+! marks a play that isn't obvious, where any other would cost its side a trick.
