@@ -444,3 +444,12 @@ test "West's ♦K in No. 8 isn't said to be the only card that will do" with sce
       == "! marks a play that isn't obvious, where any other would cost its side a trick."
   })
 }
+
+const no_hint = "lasttricks: no hint fits this problem, so try another number if you want one\n"
+
+test "No. 428 says that it has no hint" with scenarios {
+  with_tool(() => {
+    run = run_command("--number 428 --hint")
+    expect (run.exit_code, run.stderr) == (0, no_hint)
+  })
+}
