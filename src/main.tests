@@ -453,3 +453,23 @@ test "No. 428 says that it has no hint" with scenarios {
     expect (run.exit_code, run.stderr) == (0, no_hint)
   })
 }
+
+// No. 1 has a hint. South has one suit in No. 286, and a hint would leave just the answer in
+// No. 212.
+test "a run says that no hint fits exactly when it succeeds without the hint that was asked for"
+    with scenarios {
+  set_time_limit(120s)
+  number = each(1, 212, 286)
+  is_asked = each(true, false)
+  extras = each("", "--variations --out board", "--out blocked")
+  with_tool(() => {
+    write_file("blocked", "in the way")
+    run = run_command("-n {number} -c 4 {if is_asked { "--hint" } else { "" }} {extras}")
+    expect run.exit_code == if extras == "--out blocked" { 1 } else { 0 }
+    if run.exit_code == 0 {
+      expect run.stderr == if is_asked and not run.stdout.contains("Hint: ") { no_hint } else { "" }
+    } else {
+      expect not run.stderr.contains("hint")
+    }
+  })
+}

@@ -26,3 +26,10 @@ umask 022
 "$PROGRAM" --number 5 --cards 4 --out board > /dev/null
 [ "$(ls -A board | wc -l)" -eq 2 ]
 [ "$(ls -l board | grep -c '^-rw-r--r--')" = 2 ]
+
+# A run that can't print doesn't speak of its missing hint, and one that can't say so still succeeds.
+code=0
+"$PROGRAM" --number 428 --hint > /dev/full 2> err || code=$?
+[ "$code" = 1 ]
+[ "$(grep -c hint err)" = 0 ]
+"$PROGRAM" --number 428 --hint > /dev/null 2> /dev/full
