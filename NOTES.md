@@ -1,11 +1,7 @@
 # Notes
 
 ## Open questions
-- **Should there be a hint when it would leave only the winning lead?** Today there's none, in the
-  text or the picture, and the run is as without `--hint`. In No. 428 South has the ♥2 and four
-  clubs, so "don't lead a club" would give the answer away on the notice board, against rule 7. The
-  ticket for hints makes an exception only for a hand of one suit. This one affects about one problem
-  in 100 with five cards, and one in 40 with four.
+None.
 
 ## Rules that must always hold
 1. Every hand has the same number of cards, and no card is in two hands.
@@ -84,7 +80,10 @@
   in, even if it's trumps. Every card counts, equivalent or not, and a tie goes to the first of
   ♠ ♥ ♦ ♣.
 - There's no hint if South has only one suit, or if it would leave only the winning lead and its
-  equivalents. The run is then as without the option.
+  equivalents. The text and pictures are then as without the option, and the run exits with 0. Once it
+  has saved and printed everything, it writes "lasttricks: no hint fits this problem, so try another
+  number if you want one" to standard error. No other run does, not even one that has no hint and
+  fails.
 - The hint comes straight after the question, in the text and in the problem's picture, where it's
   smaller than the question and marks no card. The solution and the variations don't mention it.
 - The "Made with" line always gives `--number`, `--cards` and `--trumps`, in that form and order,

@@ -21,7 +21,8 @@ the text and every picture say what to type to get theirs again:
 
 `--hint` helps newer members by crossing off South's longest suit that the winning lead isn't in. The
 hint comes under the question, in the text and in the problem's picture. There's none if South has
-only one suit, or if it would leave only the winning lead, as in No. 428.
+only one suit, or if it would leave only the winning lead, as in No. 428. The run still
+succeeds, and says on standard error that no hint fits.
 
 `--variations` answers every other card that West or East could play in the main line, good or bad.
 Only the main line branches: after the changed card, a variation shows just one of the best defenses.
@@ -130,7 +131,8 @@ stop before the problem is put into words or drawn. In the rules:
 - **The text.** Its hands, lines, headings and sentences are read back in the same way. The main line
   is replayed to check that each sentence of the explanation is true, and names the cards and players
   that the line shows.
-- That the text and the picture name the hint's suit, and that `--hint` changes nothing else.
+- That the text and the picture name the hint's suit, that `--hint` changes nothing else in them, and
+  that a run says when no hint fits.
 - Which defenses make no difference.
 - That the search ends. It has no time limit.
 - That every suit has two cards or more, and which ranks they get. Equivalent cards in a deal have

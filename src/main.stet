@@ -73,5 +73,9 @@ fn main() -> u8 {
     return io.report(1, "lasttricks: the output is incomplete: {e}")
   }
 
+  if options.hint and hint is none {
+    Log.line("lasttricks: no hint fits this problem, so try another number if you want one")
+  }
+
   0
 }

@@ -330,6 +330,8 @@ test "two runs take turns if only one of them saves pages" with scenarios {
   })
 }
 
+const no_hint = "lasttricks: no hint fits this problem, so try another number if you want one\n"
+
 test "--hint crosses off a suit, unless South has only one" with scenarios {
   (number, options) = each(
     (1, ""),
@@ -341,7 +343,7 @@ test "--hint crosses off a suit, unless South has only one" with scenarios {
   )
   with_tool(() => {
     run = run_command("--number {number} {options} --hint")
-    expect (run.exit_code, run.stderr) == (0, "")
+    expect (run.exit_code, run.stderr) == (0, if number == 286 { no_hint } else { "" })
     expect run.stdout == expected_text("hint-{number}.txt")
   })
 }
@@ -381,13 +383,15 @@ test "the text and the problem's picture get the same hint, and nothing else cha
 }
 
 // South has one suit in No. 286. In the others, crossing one off would leave only the answer.
-test "with no hint to give, the run is as without the option" with scenarios {
+test "with no hint to give, the text and pictures are as without the option" with scenarios {
   set_time_limit(120s)
   options = each("-n 286 -c 4", "-n 428", "-n 32", "-n 212 -c 4")
   with_tool(() => {
     plain = run_command("{options} --out board")
     plain_files = board_files()
-    expect run_command("{options} --out board --hint") == plain and plain.exit_code == 0
+    hinted = run_command("{options} --out board --hint")
+    expect (plain.exit_code, plain.stderr) == (0, "")
+    expect (hinted.exit_code, hinted.stdout, hinted.stderr) == (0, plain.stdout, no_hint)
     expect board_files() == plain_files
   })
 }
@@ -444,8 +448,6 @@ test "West's ♦K in No. 8 isn't said to be the only card that will do" with sce
       == "! marks a play that isn't obvious, where any other would cost its side a trick."
   })
 }
-
-const no_hint = "lasttricks: no hint fits this problem, so try another number if you want one\n"
 
 test "No. 428 says that it has no hint" with scenarios {
   with_tool(() => {
