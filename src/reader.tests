@@ -159,17 +159,29 @@ fn words_beside(drawn: Page, area: Area) -> Text {
 
 fn is_level_with(mark: Mark, area: Area) -> Bool { mark.area.top < area.y() < mark.area.bottom }
 
-// The legend is the row with the lowest arrow on the page.
+// The legend starts at the row with the lowest arrow on the page.
 fn legend_marks(drawn: Page) -> List<Mark> {
   arrow = drawn.marks.filter(mark => mark.shape is :arrow).max_by(mark => mark.area.top)
     else panic("there's no legend")
-  drawn.marks.filter(mark => is_level_with(mark, arrow.area) and mark.area != drawn.area)
+  drawn.marks.filter(mark => mark.area.bottom > arrow.area.y() and mark.area != drawn.area)
 }
 
+fn is_sample(mark: Mark) -> Bool { (mark.words() else "!") == "!" }
+
+// In either font, each entry has to be clear of the one before it by the height of that one's
+// words.
 pub fn legend_on(drawn: Page) -> List<(Shape, Text)> {
-  legend_marks(drawn)
-    .filter(mark => (mark.words() else "!") == "!")
-    .map(mark => (mark.shape, words_beside(drawn, mark.area)))
+  for marks in [legend_marks(drawn), legend_marks(drawn.in_dejavu())] {
+    for sample in marks.filter(is_sample) {
+      for words in marks.filter(mark => not is_sample(mark) and is_level_with(mark, sample.area)) {
+        if words.area.left < sample.area.left < words.area.right + words.area.height() {
+          panic("the legend's entries run together")
+        }
+      }
+    }
+  }
+
+  legend_marks(drawn).filter(is_sample).map(mark => (mark.shape, words_beside(drawn, mark.area)))
 }
 
 fn meaning_of_shade(drawn: Page, color: Str) -> Text {

@@ -78,10 +78,15 @@ test "a long run of equals fits, as the answer or as a wrong lead" {
   expect drawn.blemishes() == []
 }
 
+test "a solution of any size can be read" (seed: u32, size: HandSize, trump: Suit?) {
+  expect page_of(solution_sheet(1, random_problem(seed, size, trump))).blemishes() == []
+}
+
 test "a mark that can't be read is noticed" {
   svg = problem_sheet(1, random_deal(1, 4, none), 3)
   (from, to, blemish) = each(
     (`y="1146"`, `y="1190"`, "is off the page"),
+    (`y="1146"`, `y="1184"`, "is too near the edge"),
     (`y="1146"`, `y="1125"`, "is under"),
     (`y="922"`, `y="870"`, "crosses an edge"),
     (`font-size="16"`, `font-size="5"`, "is too small"),

@@ -29,13 +29,20 @@ FIND_FAULTS = """font => {
   ]);
 }"""
 
+# After No. 108 come long headings side by side, a ten in a hand of eight, and the longest number.
+RUNS = [
+    "--number 108",
+    "--number 403 --cards 7 --variations",
+    "--number 5 --cards 8 --hint --variations",
+    "--number 9223372036854775807 --trumps diamonds --variations",
+]
 faults = []
 with new_tab() as tab:
     installed = subprocess.run(["fc-list", ":", "family"], capture_output=True, text=True).stdout
     if not all(font in installed.splitlines() for font in FONTS):
         skip(f"{' or '.join(FONTS)} isn't installed")
 
-    for picture in save_pictures("--number 108"):
+    for picture in save_pictures(*RUNS):
         tab.open(picture)
         for font in FONTS:
             for fault in tab.evaluate(f"({FIND_FAULTS})({font!r})"):
