@@ -105,5 +105,9 @@ None.
 - Runs that save in the same folder take turns.
 - Every picture has A4's proportions, but a solution with many long lines gets a longer page. A page
   of variations never does.
+- Words are given the room that they take in DejaVu Serif, whichever font shows them. To fit, a
+  variation's heading and the notes beside its deal take more rows. A long answer or other heading,
+  a "10!" and a 10 in a hand of eight get smaller type.
+- A legend has two rows, and the second is for the "!".
 - Printed from Chromium, a picture keeps its proportions, and is centered on one sheet and as large as
   fits inside the margins. On screen it's 840 pixels wide.

@@ -49,6 +49,9 @@ Open a picture in Chromium and print it, with the scale left at its default. It 
 upright sheet of A4 or US Letter, with the usual margins or none, and as large as fits, so a long
 solution is smaller. Other viewers may need "fit to page".
 
+The pictures ask for Times New Roman or Liberation Serif, and leave room for DejaVu Serif, which often
+stands in for them. Wider fonts than that aren't allowed for, and their words may run together.
+
 ## What's proved
 
 These rules hold for every problem that it makes. The proofs start after the options are read, and
@@ -121,11 +124,13 @@ stop before the problem is put into words or drawn. In the rules:
   - each grid's heading, columns, arrows, shading and "!"s, and the legend;
   - that the pages of variations, read in order, give exactly the text's section, with the changed
     card framed, and that each is A4 and has its number, the deal, the lead and the legend;
-  - that nothing is off the page, and no word or suit is covered, tiny or faint.
+  - that in Times and in DejaVu Serif, nothing is off the page, no word or suit is covered, tiny or
+    faint, and the legend's entries have clear space between them.
 
-  They use no browser. The widths of letters are estimates for Times, and the suits' shapes are
-  compared with copies that were checked by eye. A viewer with neither Times New Roman nor
-  Liberation Serif may use a wider font, in which the legend's words run together.
+  They use no browser. The widths of letters are estimates for Times and measurements for DejaVu
+  Serif, and the suits' shapes are compared with copies that were checked by eye. test/fonts.py also
+  looks for covered words in Chromium, in the pictures of four problems. It's skipped on a machine
+  without Chromium and both fonts.
 - **Printing.** test/printing.py prints each kind of picture from Chromium, on both papers and with
   both margins, and measures it in the PDF. It's skipped on a machine without Chromium.
 - **The text.** Its hands, lines, headings and sentences are read back in the same way. The main line

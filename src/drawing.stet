@@ -65,6 +65,31 @@ pub table Anchor | attribute: Str {
 
 pub data Style { size: Int, color: Str = ink, anchor: Anchor = :left, is_bold: Bool = false }
 
+// The most that a letter takes, in hundredths of the type's size. These are from bold DejaVu Serif,
+// which stands in for Times on many machines, and is the widest font that's allowed for.
+table letter_width(letter: Char) -> Int {
+  ' ' or '.' or ',' or '\''       => 35
+  'i' or 'j' or 'l' or ':'        => 38
+  'f' or 't' or 'I' or 'J' or '!' => 48
+  'r' or 's' or 'y' or '?'        => 59
+  'a' or 'c' or 'e'               => 65
+  'h' or 'n' or 'u' or 'L'        => 73
+  'A' or 'E' or 'S' or 'T'        => 78
+  'm' or 'H' or 'M' or 'N' or 'W' => 113
+  'a'..='v' or '0'..='9'          => 70
+  else                            => 90
+}
+
+// The width to allow for some words. The viewer chooses the font, so they may take much less.
+pub fn text_width(text: Str, size: Int) -> Int {
+  (size * text.chars.map(letter => letter_width(letter)).sum()).ceil_div(100)
+}
+
+// This style, with smaller type if the words need that to fit in `width`.
+pub fn Style.fitting(self, text: Str, width: Int) -> Style {
+  Style { ..self, size: min(@size, 100 * width / text_width(text, 100)) }
+}
+
 pub fn label(text: Str, x: Int, y: Int, style: Style) -> Html {
   weight = if style.is_bold { "bold" } else { "normal" }
   """
@@ -73,11 +98,11 @@ pub fn label(text: Str, x: Int, y: Int, style: Style) -> Html {
     """
 }
 
-// Fills rows with as many of the pieces as fit in `max_chars`, with a space between them.
-pub fn wrapped(pieces: [Str], max_chars: Int) -> List<Text> {
+// Fills rows with as many of the pieces as fit in `width`, with a space between them.
+pub fn wrapped(pieces: [Str], size: Int, width: Int) -> List<Text> {
   var rows = List<Text>()
   for piece in pieces {
-    if edit rows.last() is some(row) and row.char_count() + 1 + piece.char_count() <= max_chars {
+    if edit rows.last() is some(row) and text_width("{row} {piece}", size) <= width {
       row += " {piece}"
     } else {
       rows.push(piece)
@@ -182,8 +207,9 @@ fn hand_of_cards(seat: Seat, hand: Cards, raised: Cards) -> Html {
 // `showing` is the width that the next card leaves uncovered.
 fn card_face(card: Card, x: Int, y: Int, showing: Int, is_raised: Bool) -> Html {
   style = Style { size: 24, color: suit_color(card.suit), anchor: :center, is_bold: true }
+  rank = rank_text(card.rank)
   marks: List<Html> = [
-    label(rank_text(card.rank), 17, 27, style),
+    label(rank, 17, 27, style.fitting(rank, 2 * (showing - 17))),
     pip(card.suit, 17, 43, 19),
     pip(card.suit, showing / 2, 84, min(40, showing - 8)),
   ]

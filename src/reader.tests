@@ -219,11 +219,12 @@ fn row_shown(drawn: Page, names: [Mark], row: [Mark]) -> List<DrawnPlay> {
 }
 
 // A heading's rows start where its rule does, with less than half a row's height between them.
+// The lowest row has the same baseline whatever its size, so small type may be 6 above the rule.
 fn heading_above(marks: [Mark], rule: Area) -> List<Mark> {
   var rows = List<Mark>(), edge = rule.top
   above = marks.filter(mark => mark.area.left == rule.left and mark.area.bottom <= rule.top)
   for mark in above.sorted_by(each => -each.area.bottom) {
-    if edge - mark.area.bottom > mark.area.height() / 2.0 { break }
+    if edge - mark.area.bottom > max(mark.area.height() / 2.0, 6.0) { break }
     rows.insert(0, mark)
     edge = mark.area.top
   }
@@ -275,11 +276,4 @@ pub fn grid_sizes_on(drawn: Page) -> List<(Int, Int)> {
     least = heading_above(drawn.marks, rule).map(mark => mark.area.height()).min() else 0.0
     (rule.width().round().to_int_clamped(0, 9999), least.round().to_int_clamped(0, 9999))
   })
-}
-
-// What the legend says of a frame. Its sample is the lowest one on the page.
-pub fn frame_legend_on(drawn: Page) -> Text {
-  lowest = drawn.marks.filter(mark => mark.shape is :trim).max_by(mark => mark.area.top)
-    else panic("there's no frame")
-  words_beside(drawn, lowest.area)
 }

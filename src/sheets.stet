@@ -2,7 +2,7 @@
 import markup
 import ./cards { Cards, Suit }
 import ./drawing {
-  Style, card_table, faint_ink, felt, label, margin, page_height, page_width, placed,
+  Style, card_table, faint_ink, felt, label, margin, page_height, page_width, placed, table_width,
 }
 import ./play { Position }
 import ./problem { Problem }
@@ -58,9 +58,10 @@ const main_line_scale = 1.33
 // The page is as long as the problem's, or longer if the defenses need more room.
 pub fn solution_sheet(number: Int, posed: Problem) -> Text {
   heading = "{wording.title}, No. {number}: the solution"
+  answer = wording.answer(posed)
   var parts: List<Html> = [
     label(heading, margin, 58, Style { size: 20, color: faint_ink }),
-    label(wording.answer(posed), margin, 108, Style { size: 42, is_bold: true }),
+    label(answer, margin, 108, Style { size: 42, is_bold: true }.fitting(answer, table_width)),
   ]
   var y = 118
   for sentence in wording.explanation(posed) {
@@ -94,6 +95,6 @@ pub fn solution_sheet(number: Int, posed: Problem) -> Text {
 
   y += row_pitch * posed.defenses.size.ceil_div(columns)
   parts.push(placed(trick_grid.legend(), margin, y))
-  height = max(page_height, y + 22 + margin)
+  height = max(page_height, y + trick_grid.legend_height + margin)
   drawing.sheet(heading, wording.made_with(number, posed.start), height, parts)
 }

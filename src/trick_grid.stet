@@ -1,7 +1,7 @@
 // Draws a line of play as a grid, with a row for each trick and a column for each seat.
 import markup
 import ./cards { Seat, rank_text }
-import ./drawing { Style, faint_ink, ink, label, pip, placed, suit_color, wrapped }
+import ./drawing { Style, faint_ink, ink, label, pip, placed, suit_color, text_width, wrapped }
 import ./lines { Line, Play, PlayedTrick }
 import ./wording
 
@@ -11,7 +11,7 @@ const column_width = (width - number_width) / 4
 const heading_height = 44
 const row_height = 24
 const heading_pitch = 20
-const max_heading_chars = 28  // A longer row would get smaller type.
+const heading_size = 17
 
 const won_color = "#cbe8d3"
 const lost_color = "#f6d9d2"
@@ -21,7 +21,7 @@ pub fn height(tricks: Int) -> Int { heading_height + row_height * tricks }
 // The grid, with its top left corner at the origin.
 pub fn grid(heading: Str, line: Line) -> Html {
   // A long run of equals needs smaller type.
-  heading_size = min(17, 2 * width / heading.char_count())
+  heading_style = Style { size: heading_size, is_bold: true }.fitting(heading, width)
   seat_style = Style { size: 12, color: faint_ink, anchor: :center }
   seats =
     Seat.all.map(seat => label(seat.title, column_left(seat) + column_width / 2, 38, seat_style))
@@ -30,7 +30,7 @@ pub fn grid(heading: Str, line: Line) -> Html {
 
   """
     <g class="line">
-    {label(heading, 0, 16, Style { size: heading_size, is_bold: true })}
+    {label(heading, 0, 16, heading_style)}
     <rect y="23" width="{width}" height="1" fill="{ink}"/>
     {seats}{rows}</g>
 
@@ -41,7 +41,7 @@ pub fn grid(heading: Str, line: Line) -> Html {
 fn heading_rows(line: Line) -> List<Text> {
   heading = wording.variation_heading(line)
   at = heading.find_bytes("to trick") else panic("a heading names its trick")
-  wrapped(heading[..at].words().list() + [heading[at..]], max_heading_chars)
+  wrapped(heading[..at].words().list() + [heading[at..]], heading_size, width)
 }
 
 // How far a variation's heading reaches above the origin.
@@ -54,7 +54,7 @@ pub fn variation_grid(line: Line) -> Html {
   last = rows.pop() else panic("a heading has words")
   for at, words in rows {
     y = 16 - heading_pitch * (rows.size - at)
-    parts.push(label(words, 0, y, Style { size: 17, is_bold: true }))
+    parts.push(label(words, 0, y, Style { size: heading_size, is_bold: true }))
   }
 
   top = heading_height + row_height * (line.trial_at / 4)
@@ -78,9 +78,10 @@ fn cell(each: Play, top: Int) -> Html {
   left = column_left(each.seat())
   rank = rank_text(each.card.rank) + if each.is_find { "!" } else { "" }
   style = Style { size: 16, color: suit_color(each.card.suit), is_bold: each.is_find }
+  words = label(rank, left + 28, top + 16, style.fitting(rank, column_width - 28))
   """
     <g aria-label="{each.seat().title} {each.card.text()}">
-    {pip(each.card.suit, left + 19, top + 11, 13)}{label(rank, left + 28, top + 16, style)}</g>
+    {pip(each.card.suit, left + 19, top + 11, 13)}{words}</g>
 
     """
 }
@@ -106,24 +107,36 @@ fn lead_arrow(x: Int, y: Int) -> Html {
     """
 }
 
-// What the grids' marks mean, in one row that starts at the origin.
-pub fn legend() -> Html {
-  style = Style { size: 13, color: faint_ink }
-  parts: List<Html> = [
-    lead_arrow(0, 11),
-    label("led", 11, 15, style),
-    winner_patch(48, 0, 22, won_color),
-    label("won by North or South", 76, 15, style),
-    winner_patch(220, 0, 22, lost_color),
-    label("won by East or West", 248, 15, style),
-    label("!", 382, 16, Style { size: 16, is_bold: true }),
-    label(wording.find_legend, 393, 15, style),
+pub const legend_height = 2 * row_height
+const legend_style = Style { size: 13, color: faint_ink }
+const sample_width = 22
+
+// A sample of a mark, drawn at the origin, and what it means. The words start at `indent`.
+data Entry { sample: Html, words: Text, indent: Int = sample_width + 6 }
+
+// What the grids' marks mean, in two rows that start at the origin.
+pub fn legend(has_frame: Bool = false) -> Html {
+  var entries: List<Entry> = [
+    Entry { sample: lead_arrow(0, 11), words: "led", indent: 11 },
+    Entry { sample: winner_patch(0, 0, sample_width, won_color), words: "won by North or South" },
+    Entry { sample: winner_patch(0, 0, sample_width, lost_color), words: "won by East or West" },
   ]
-  "{parts}"
+  if has_frame {
+    entries.push(Entry { sample: frame(0, 0, sample_width), words: "the defender's changed card" })
+  }
+
+  mark = label("!", 0, 16, Style { size: 16, is_bold: true })
+  find = Entry { sample: mark, words: wording.find_legend, indent: 11 }
+  "{legend_row(entries, 0)}{legend_row([find], row_height)}"
 }
 
-// The legend, with a row above it for the frame.
-pub fn variation_legend() -> Html {
-  words = label("the defender's changed card", 28, 15, Style { size: 13, color: faint_ink })
-  "{frame(0, 0, 22)}{words}{placed(legend(), 0, row_height + 2)}"
+fn legend_row(entries: [Entry], top: Int) -> List<Html> {
+  var parts = List<Html>(), left = 0
+  for entry in entries {
+    parts.push(placed(entry.sample, left, top))
+    parts.push(label(entry.words, left + entry.indent, top + 15, legend_style))
+    left += entry.indent + text_width(entry.words, legend_style.size) + 16
+  }
+
+  parts
 }

@@ -1,7 +1,8 @@
 // Lays out the other defenses on as many pages of A4 as they need.
 import markup
 import ./drawing {
-  Style, card_table, faint_ink, felt, label, margin, page_height, page_width, placed, wrapped,
+  Style, card_table, faint_ink, felt, label, margin, page_height, page_width, placed, table_width,
+  wrapped,
 }
 import ./lines { Line }
 import ./problem { Problem }
@@ -14,7 +15,7 @@ const diagram_top = 72
 const notes_left = 480
 const title_baseline = diagram_top + diagram_height + 34
 const blocks_top = title_baseline + 12
-const legend_top = page_height - margin - 48
+const legend_top = page_height - margin - trick_grid.legend_height
 
 // The height that a page has for its blocks, each of which ends with a gap.
 const room = legend_top - blocks_top + gutter / 2
@@ -40,9 +41,9 @@ pub fn pages(number: Int, posed: Problem, found: Variations) -> List<Text> {
   }
 
   heading = "{wording.title}, No. {number}: the variations"
-  faint = Style { size: 20, color: faint_ink }
   List.filled_by(bodies.size, at => {
     count = "page {at + 1} of {bodies.size}"
+    faint = Style { size: 20, color: faint_ink }.fitting(heading + count, table_width - gutter)
     drawing.sheet("{heading}, {count}", wording.made_with(number, posed.start), page_height, [
       label(heading, margin, 58, faint),
       label(count, page_width - margin, 58, Style { ..faint, anchor: :right }),
@@ -53,7 +54,7 @@ pub fn pages(number: Int, posed: Problem, found: Variations) -> List<Text> {
         is_bold: true,
       }),
       "{bodies[at]}",
-      placed(trick_grid.variation_legend(), margin, legend_top),
+      placed(trick_grid.legend(has_frame: true), margin, legend_top),
     ])
   })
 }
@@ -65,13 +66,11 @@ fn deal_and_lead(posed: Problem) -> Html {
   ]
   var y = diagram_top
   for (sentence, style) in [
-    (wording.answer(posed), Style { size: 32, is_bold: true }),
+    (wording.answer(posed), Style { size: 27, is_bold: true }),
     (wording.trumps(posed.start), Style { size: 18 }),
     (wording.task(posed.start, posed.goal), Style { size: 18 }),
   ] {
-    // A letter is about half as wide as its type is high.
-    max_chars = 2 * (page_width - margin - notes_left) / style.size
-    for row in wrapped(sentence.words().list(), max_chars) {
+    for row in wrapped(sentence.words().list(), style.size, page_width - margin - notes_left) {
       y += style.size + 6
       parts.push(label(row, notes_left, y, style))
     }

@@ -2,9 +2,7 @@ import ./cards { Seat, Suit }
 import ./helpers { deal_of, longest_problem, problem_with_long_key, random_problem }
 import ./page { Page, page_of }
 import ./printout
-import ./reader {
-  DrawnGrid, captions_on, frame_legend_on, grid_sizes_on, grids_on, legend_on, table_on,
-}
+import ./reader { DrawnGrid, captions_on, grid_sizes_on, grids_on, legend_on, table_on }
 import ./variations { variations_of }
 
 // Writes a grid out as the text would have it. The arrow says who led, and the shading who won.
@@ -33,7 +31,7 @@ fn grid_text(grid: DrawnGrid) -> Text {
 fn list_on(drawn: Page) -> List<Text> {
   captions = captions_on(drawn)
   start = captions.find("It makes no difference if:") else return []
-  end = captions.find("the defender's changed card") else panic("there's no legend")
+  end = captions.find("led") else panic("there's no legend")
   copy captions[start + 1..end]
 }
 
@@ -68,9 +66,13 @@ fn check_page(drawn: Page, posed: Problem, count: Str) {
   expect shown.hands.map(hand => hand.cards.map(each => (each.card, each.is_raised)))
     == Seat.all.map(seat => posed.start.hand(seat).list().map(card => (card, posed.key.has(card))))
 
-  expect frame_legend_on(drawn) == "the defender's changed card"
-  expect legend_on(drawn).map(((_, words)) => words)
-    == ["led", "won by North or South", "won by East or West", wording.find_legend]
+  expect legend_on(drawn) == [
+    (:arrow, "led"),
+    (:panel, "won by North or South"),
+    (:panel, "won by East or West"),
+    (:trim, "the defender's changed card"),
+    (:words("!"), wording.find_legend),
+  ]
 
   // That's the size of a wrong lead's grid, and of its heading.
   expect grid_sizes_on(drawn).all(size => size == (240, 15))

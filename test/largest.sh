@@ -21,7 +21,7 @@ grep -q '^Solution: Lead the ♥3!' printed
 height=$(sed -n '1s/.* height="\([0-9]*\)".*/\1/p' board/solution-5.svg)
 lowest=$(sed -n 's/^<g transform="translate([0-9]* \([0-9]*\)).*/\1/p' board/solution-5.svg | sort -n | tail -n 1)
 [ "$lowest" -gt 1188 ]
-[ "$height" -gt $((lowest + 22)) ]
+[ "$height" -gt $((lowest + 48)) ]
 
 # With --variations, its pages show the deal and each line that's printed, and stay A4.
 "$PROGRAM" --number 5 --cards 8 --variations --out board > printed
