@@ -402,7 +402,23 @@ test "the sheets of No. 8 with six cards say which No. 8 they are" with scenario
   with_tool(() => {
     printed = run_command("--number 8 --cards 6 --out board").stdout
     expect printed.lines()[..3] == ["Win the Last Tricks, No. 8", line, ""]
+    expect printed == expected_text("8-six-cards.txt")
     expect board_files().map(((_, svg)) => captions_on(page_of(svg)).has(line)) == [true, true]
+  })
+}
+
+test "the same three options are given, however they were typed" with scenarios {
+  set_time_limit(120s)
+  (options, file, message) = each(
+    ("--number 8 --cards 6 --trumps notrump", "8-six-cards.txt", ""),
+    ("-t clubs -c 4 -n 8", "8-clubs.txt", ""),
+    ("--number 8 --variations --out board", "8-five-cards.txt", ""),
+    ("--number 201 --cards 4 --hint --variations --out board", "hint-201.txt", no_hint),
+    ("--number 999999 --hint", "hint-999999.txt", ""),
+  )
+  with_tool(() => {
+    run = run_command(options)
+    expect (run.exit_code, run.stdout, run.stderr) == (0, expected_text(file), message)
   })
 }
 
@@ -453,6 +469,7 @@ test "No. 428 says that it has no hint" with scenarios {
   with_tool(() => {
     run = run_command("--number 428 --hint")
     expect (run.exit_code, run.stderr) == (0, no_hint)
+    expect run.stdout == expected_text("hint-428.txt")
   })
 }
 

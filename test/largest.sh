@@ -16,7 +16,9 @@ lines=$(grep -c '^  8\. ' printed)
 # The Stet tests look closely at this problem's pictures, as `longest_problem`. Its seven defenses
 # need more than a page of A4, so the lowest thing that's placed, the legend, has to be on the page.
 "$PROGRAM" --number 5 --cards 8 --out board > printed
+grep -qx 'Made with --number 5 --cards 8 --trumps notrump' printed
 grep -q '^Solution: Lead the ♥3!' printed
+[ "$(cksum < printed)" = '4244165277 4795' ]  # the whole text, as the club gave it
 [ "$(grep -c '^  8\. ' printed)" = 8 ]
 height=$(sed -n '1s/.* height="\([0-9]*\)".*/\1/p' board/solution-5.svg)
 lowest=$(sed -n 's/^<g transform="translate([0-9]* \([0-9]*\)).*/\1/p' board/solution-5.svg | sort -n | tail -n 1)
