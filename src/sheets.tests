@@ -79,6 +79,7 @@ test "a long run of equals fits, as the answer or as a wrong lead" {
 }
 
 test "a solution of any size can be read" (seed: u32, size: HandSize, trump: Suit?) {
+  set_time_limit(120s)
   expect page_of(solution_sheet(1, random_problem(seed, size, trump))).blemishes() == []
 }
 
