@@ -1,6 +1,6 @@
 // These tests run the real main on a simulated machine.
 import server/scenarios {
-  check_concurrent, main_host, read_file, run_command, start_command, write_file,
+  CommandResult, check_concurrent, main_host, read_file, run_command, start_command, write_file,
 }
 import ./page { page_of }
 import ./reader { captions_on }
@@ -257,30 +257,25 @@ test "the saved solution says which card the king falls under, as the text does"
   })
 }
 
-// All that's printed for some numbers, as the club gave it.
-const expected_texts = embed "printed/"
+// All that some runs print, as the club gave it. A file is named for its run's options, so
+// number-8_cards-6_variations.txt is from `--number 8 --cards 6 --variations`.
+const printed_files = embed "printed/"
 
-fn expected_text(file: Str) -> Text {
-  expected_texts.first_where(((name, _)) => name == file)?.1.utf8()
+fn options_named(file: Str) -> Text {
+  file.trim_suffix(".txt").split('_').map(option => "--{option.replace("-", " ")}").join(" ")
+}
+
+fn expected_text(options: Str) -> Text {
+  printed_files.first_where(((file, _)) => options_named(file) == options)?.1.utf8()
     else panic("there's no such text")
 }
 
-test "--variations answers the other defenses, or says that there are none" with scenarios {
+test "each text in printed/ is all that its options print" with scenarios {
   set_time_limit(120s)
-  (number, options) = each(
-    (1, ""),
-    (42, ""),
-    (246, ""),
-    (162, ""),
-    (50, "--cards 4"),
-    (12, "--trumps hearts"),
-    (8, "--cards 6"),
-  )
-  expected = expected_text("{number}.txt")
+  options = each(printed_files.map(((file, _)) => options_named(file)))
+  stdout = expected_text(options)
   with_tool(() => {
-    run = run_command("--number {number} {options} --variations")
-    expect (run.exit_code, run.stderr) == (0, "")
-    expect run.stdout == expected
+    expect run_command(options) == CommandResult { stdout, stderr: message_due(options, stdout) }
   })
 }
 
@@ -332,20 +327,9 @@ test "two runs take turns if only one of them saves pages" with scenarios {
 
 const no_hint = "lasttricks: no hint fits this problem, so try another number if you want one\n"
 
-test "--hint crosses off a suit, unless South has only one" with scenarios {
-  (number, options) = each(
-    (1, ""),
-    (2, ""),
-    (13, ""),
-    (11, "--trumps spades"),
-    (286, "--cards 4"),
-    (10, "--variations"),
-  )
-  with_tool(() => {
-    run = run_command("--number {number} {options} --hint")
-    expect (run.exit_code, run.stderr) == (0, if number == 286 { no_hint } else { "" })
-    expect run.stdout == expected_text("hint-{number}.txt")
-  })
+// What a run that succeeds writes to standard error.
+fn message_due(options: Str, printed: Str) -> Str {
+  if options.contains("--hint") and not printed.contains("Hint: ") { no_hint } else { "" }
 }
 
 fn hints_in(svg: Str) -> List<Text> {
@@ -354,14 +338,14 @@ fn hints_in(svg: Str) -> List<Text> {
 
 test "--hint is on the saved problem, and a save without it takes it off" with scenarios {
   set_time_limit(120s)
-  (hint, expected) = ("Hint: don't lead a diamond.", expected_text("hint-4.txt"))
+  hint = "Hint: don't lead a diamond."
   with_tool(() => {
     hinted = run_command("--number 4 --cards 6 --hint --out board")
-    expect (hinted.exit_code, hinted.stdout) == (0, expected)
+    expect hinted.exit_code == 0
     expect hints_in(saved_pair(4).0 else "") == [hint]
 
     plain = run_command("--number 4 --cards 6 --out board")
-    expect (plain.exit_code, plain.stdout) == (0, expected.replace("{hint}\n", ""))
+    expect (plain.exit_code, plain.stdout) == (0, hinted.stdout.replace("{hint}\n", ""))
     expect hints_in(saved_pair(4).0 else "") == []
   })
 }
@@ -402,23 +386,18 @@ test "the sheets of No. 8 with six cards say which No. 8 they are" with scenario
   with_tool(() => {
     printed = run_command("--number 8 --cards 6 --out board").stdout
     expect printed.lines()[..3] == ["Win the Last Tricks, No. 8", line, ""]
-    expect printed == expected_text("8-six-cards.txt")
     expect board_files().map(((_, svg)) => captions_on(page_of(svg)).has(line)) == [true, true]
   })
 }
 
 test "the same three options are given, however they were typed" with scenarios {
   set_time_limit(120s)
-  (options, file, message) = each(
-    ("--number 8 --cards 6 --trumps notrump", "8-six-cards.txt", ""),
-    ("-t clubs -c 4 -n 8", "8-clubs.txt", ""),
-    ("--number 8 --variations --out board", "8-five-cards.txt", ""),
-    ("--number 201 --cards 4 --hint --variations --out board", "hint-201.txt", no_hint),
-    ("--number 999999 --hint", "hint-999999.txt", ""),
+  (typed, alike) = each(
+    ("--number 8 --cards 6 --trumps notrump", "--number 8 --cards 6 --out board"),
+    ("-t clubs -c 4 -n 8", "--number 8 --cards 4 --trumps clubs"),
   )
   with_tool(() => {
-    run = run_command(options)
-    expect (run.exit_code, run.stdout, run.stderr) == (0, expected_text(file), message)
+    expect run_command(typed) == CommandResult { stdout: expected_text(alike) }
   })
 }
 
@@ -465,28 +444,19 @@ test "West's ♦K in No. 8 isn't said to be the only card that will do" with sce
   })
 }
 
-test "No. 428 says that it has no hint" with scenarios {
-  with_tool(() => {
-    run = run_command("--number 428 --hint")
-    expect (run.exit_code, run.stderr) == (0, no_hint)
-    expect run.stdout == expected_text("hint-428.txt")
-  })
-}
-
 // No. 1 has a hint. South has one suit in No. 286, and a hint would leave just the answer in
 // No. 212.
 test "a run says that no hint fits exactly when it succeeds without the hint that was asked for"
     with scenarios {
   set_time_limit(120s)
-  number = each(1, 212, 286)
-  is_asked = each(true, false)
   extras = each("", "--variations --out board", "--out blocked")
+  options = "-n {each(1, 212, 286)} -c 4 {each("--hint", "")} {extras}"
   with_tool(() => {
     write_file("blocked", "in the way")
-    run = run_command("-n {number} -c 4 {if is_asked { "--hint" } else { "" }} {extras}")
+    run = run_command(options)
     expect run.exit_code == if extras == "--out blocked" { 1 } else { 0 }
     if run.exit_code == 0 {
-      expect run.stderr == if is_asked and not run.stdout.contains("Hint: ") { no_hint } else { "" }
+      expect run.stderr == message_due(options, run.stdout)
     } else {
       expect not run.stderr.contains("hint")
     }
