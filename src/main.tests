@@ -131,12 +131,13 @@ test "two runs that save one number take turns" with scenarios {
   })
 }
 
-test "a folder that can't be made is reported" with scenarios {
+test "a file in the folder's place is reported, and left as it was" with scenarios {
   with_tool(() => {
-    write_file("board", "in the way")
-    run = run_command("-n 3 -c 4 --out board")
+    write_file("board", "in the way\n")
+    run = run_command("--number 3 --cards 4 --out board")
     expect (run.exit_code, run.stdout) == (1, "")
-    expect run.stderr.starts_with("lasttricks: \"board\": ")
+    expect run.stderr.starts_with("lasttricks: \"board\": ") and run.stderr.contains("folder")
+    expect read_file("board") == "in the way\n"
   })
 }
 
@@ -145,6 +146,14 @@ test "a wrong option is refused" with scenarios {
     run = run_command(each("-c 3", "-c 9", "-c five", "-n 0", "-n -4", "-t stars", "extra"))
     expect (run.exit_code, run.stdout) == (2, "")
     expect run.stderr.starts_with("lasttricks: ")
+  })
+}
+
+test "a hand that's too large is refused with the sizes that are allowed" with scenarios {
+  with_tool(() => {
+    run = run_command("--number 1 --cards 9")
+    expect (run.exit_code, run.stdout) == (2, "")
+    expect run.stderr.contains("from 4 to 8")
   })
 }
 
