@@ -44,22 +44,18 @@ test "the number chooses among all the suits and no trumps" {
 }
 
 test "--out saves the pictures, and keeps those of other problems" with scenarios {
-  posed = maker.make(3, 4, none)
   with_tool(() => {
     expect run_command("-n 3 -c 4 -t notrump --out club/board").exit_code == 0
     expect run_command("-n 4 -c 4 -t notrump --out club/board").exit_code == 0
-    expect read_file("club/board/problem-3.svg") == sheets.problem_sheet(3, posed.start, posed.goal)
-    expect read_file("club/board/solution-3.svg") == sheets.solution_sheet(3, posed)
+    for name, svg in pictures_for(3, none) { expect read_file("club/board/{name}") == svg }
   })
 }
 
 test "saving a number again replaces both of its pictures" with scenarios {
-  posed = maker.make(3, 4, :hearts)
   with_tool(() => {
     expect run_command("-n 3 -c 4 -t notrump --out board").exit_code == 0
     expect run_command("-n 3 -c 4 -t hearts --out board").exit_code == 0
-    expect read_file("board/problem-3.svg") == sheets.problem_sheet(3, posed.start, posed.goal)
-    expect read_file("board/solution-3.svg") == sheets.solution_sheet(3, posed)
+    expect board_files() == pictures_for(3, :hearts)
   })
 }
 
@@ -68,32 +64,32 @@ test "a problem isn't saved if its solution can't be" with scenarios {
     write_file("board/solution-3.svg/note", "a folder is in the way")
     run = run_command("-n 3 -c 4 --out board")
     expect (run.exit_code, run.stdout) == (1, "")
-    expect read_file("board/problem-3.svg") is none
+    expect not board_files().has("problem-3.svg")
   })
-}
-
-fn saved_pair(number: Int) -> (Text?, Text?) {
-  (read_file("board/problem-{number}.svg"), read_file("board/solution-{number}.svg"))
 }
 
 test "a problem that can't be replaced keeps its own solution" with scenarios {
   with_tool(() => {
     expect run_command("-n 5 -c 4 -t notrump --out board").exit_code == 0
-    before = saved_pair(5)
+    before = board_files()
     main_host().edit_disk((edit disk) => disk.denied.push("board/problem-5.svg"))
     run = run_command("-n 5 -c 4 -t hearts --out board")
     expect (run.exit_code, run.stdout) == (1, "")
-    expect saved_pair(5) == before
+    expect board_files() == before
   })
 }
 
-fn pair_for(trump: Suit?) -> (Text?, Text?) {
-  posed = maker.make(5, 4, trump)
-  (sheets.problem_sheet(5, posed.start, posed.goal), sheets.solution_sheet(5, posed))
+// What a save of this problem, with four cards and no other options, puts in its folder.
+fn pictures_for(number: Int, trump: Suit?) -> Map<Text, Text> {
+  posed = maker.make(number, 4, trump)
+  Map.of_pairs([
+    ("problem-{number}.svg", sheets.problem_sheet(number, posed.start, posed.goal)),
+    ("solution-{number}.svg", sheets.solution_sheet(number, posed)),
+  ])
 }
 
 test "whatever fails, a problem in the folder has its own solution beside it" with scenarios {
-  (earlier, later) = (pair_for(none), pair_for(:hearts))
+  (earlier, later) = (pictures_for(5, none), pictures_for(5, :hearts))
   was_saved = each(false, true)
   with_tool(() => {
     if was_saved {
@@ -101,25 +97,26 @@ test "whatever fails, a problem in the folder has its own solution beside it" wi
     }
 
     run = simulate(() => run_command("-n 5 -c 4 -t hearts --out board"))
-    left = saved_pair(5)
-    expect left.0 is none or left == earlier or left == later
+    var left = board_files()
+    left.retain((name, _) => not name.starts_with("."))  // It may have left drafts.
+    expect not left.has("problem-5.svg") or left == earlier or left == later
     expect run.exit_code != 0 or left == later
 
     // Running it again finishes the job.
     expect run_command("-n 5 -c 4 -t hearts --out board").exit_code == 0
-    expect saved_pair(5) == later
+    expect board_files() == later
   })
 }
 
 test "without room for the new pictures, the earlier ones are kept" with scenarios {
-  (earlier, later) = (pair_for(none), pair_for(:hearts))
+  (earlier, later) = (pictures_for(5, none), pictures_for(5, :hearts))
   room = 10_000 * each(0..=8)
   with_tool(() => {
     expect run_command("-n 5 -c 4 -t notrump --out board").exit_code == 0
     main_host().edit_disk((edit disk) => { disk.free_bytes = room })
     run = run_command("-n 5 -c 4 -t hearts --out board")
-    expect (run.exit_code, saved_pair(5)) == (1, earlier)
-      or (run.exit_code, saved_pair(5)) == (0, later)
+    expect (run.exit_code, board_files()) == (1, earlier)
+      or (run.exit_code, board_files()) == (0, later)
     expect room != 0 or run.exit_code == 1
     expect room != 80_000 or run.exit_code == 0
   })
@@ -259,7 +256,7 @@ test "a winner is thrown away under partner's card, as a discard, or after a ruf
 test "the saved solution says which card the king falls under, as the text does" with scenarios {
   with_tool(() => {
     printed = run_command("--number 4 --out board").stdout
-    drawn = page_of(read_file("board/solution-4.svg") else panic("it wasn't saved"))
+    drawn = page_of(board_files()["solution-4.svg"])
     expect captions_on(drawn).has("North has to play the ♥K under West's ♥A.")
     expect captions_on(drawn)[1..4] == solution_in(printed).map(sentence => "{sentence}")
     expect drawn.blemishes() == []
@@ -288,8 +285,8 @@ test "each text in printed/ is all that its options print" with scenarios {
   })
 }
 
-// Everything in the folder, by name.
-fn board_files() -> List<(Text, Text)> {
+// Everything in the folder named board, in order of name.
+fn board_files() -> Map<Text, Text> {
   var files = List<(Text, Text)>()
   main_host().edit_disk((edit disk) => {
     for path, contents in disk.files {
@@ -297,7 +294,7 @@ fn board_files() -> List<(Text, Text)> {
     }
   })
 
-  files.sorted()
+  Map.of_pairs(files.sorted())
 }
 
 test "--variations saves its pages too, and a save without it removes them" with scenarios {
@@ -305,25 +302,28 @@ test "--variations saves its pages too, and a save without it removes them" with
   with_tool(() => {
     expect run_command("--number 8 --cards 6 --variations --out board").exit_code == 0
     saved = board_files()
-    expect saved.map(((name, _)) => name) == [
+    expect saved.keys() == [
       "problem-8.svg", "solution-8.svg", "variations-8-1.svg", "variations-8-2.svg",
       "variations-8-3.svg",
     ]
-    for at, (_, svg) in saved[2..] { expect captions_on(page_of(svg)).has("page {at + 1} of 3") }
+    for at in 1..=3 {
+      expect captions_on(page_of(saved["variations-8-{at}.svg"])).has("page {at} of 3")
+    }
 
     run = run_command("--number 8 --out board")
     expect run == run_command("--number 8") and run.exit_code == 0
-    expect board_files().map(((name, _)) => name) == ["problem-8.svg", "solution-8.svg"]
+    expect board_files().keys() == ["problem-8.svg", "solution-8.svg"]
   })
 }
 
 test "--variations doesn't change the problem's picture or the solution's" with scenarios {
   posed = maker.make(5, 4, :hearts)
+  [only_page] = variation_pages.pages(5, posed, variations_of(posed)) else panic("not one page")
+  var expected = pictures_for(5, :hearts)
+  expected["variations-5-1.svg"] = only_page
   with_tool(() => {
     expect run_command("-n 5 -c 4 -t hearts --variations --out board").exit_code == 0
-    expect saved_pair(5) == pair_for(:hearts)
-    expect [read_file("board/variations-5-1.svg") else ""]
-      == variation_pages.pages(5, posed, variations_of(posed))
+    expect board_files() == expected
   })
 }
 
@@ -351,11 +351,11 @@ test "--hint is on the saved problem, and a save without it takes it off" with s
   with_tool(() => {
     hinted = run_command("--number 4 --cards 6 --hint --out board")
     expect hinted.exit_code == 0
-    expect hints_in(saved_pair(4).0 else "") == [hint]
+    expect hints_in(board_files()["problem-4.svg"]) == [hint]
 
     plain = run_command("--number 4 --cards 6 --out board")
     expect (plain.exit_code, plain.stdout) == (0, hinted.stdout.replace("{hint}\n", ""))
-    expect hints_in(saved_pair(4).0 else "") == []
+    expect hints_in(board_files()["problem-4.svg"]) == []
   })
 }
 
@@ -369,9 +369,11 @@ test "the text and the problem's picture get the same hint, and nothing else cha
     hinted_files = board_files()
     expect (plain.exit_code, hinted.exit_code) == (0, 0)
 
-    [hint] = hints_in(hinted_files[0].1) else panic("the problem doesn't have one hint")
+    [hint] =
+      hints_in(hinted_files["problem-{number}.svg"]) else panic("the problem doesn't have one hint")
     expect hinted.stdout == plain.stdout.replace("Which?\n", "Which?\n{hint}\n")
-    expect hinted_files[1..] == plain_files[1..]
+    expect hinted_files.keys() == plain_files.keys()
+    expect plain_files.all((name, svg) => name.starts_with("problem") or hinted_files[name] == svg)
   })
 }
 
@@ -395,7 +397,7 @@ test "the sheets of No. 8 with six cards say which No. 8 they are" with scenario
   with_tool(() => {
     printed = run_command("--number 8 --cards 6 --out board").stdout
     expect printed.lines()[..3] == ["Win the Last Tricks, No. 8", line, ""]
-    expect board_files().map(((_, svg)) => captions_on(page_of(svg)).has(line)) == [true, true]
+    expect board_files().map((_, svg) => captions_on(page_of(svg)).has(line)) == [true, true]
   })
 }
 
@@ -436,7 +438,7 @@ test "the options on any sheet are enough to make its problem again" (
     ["--number", _, "--cards", _, "--trumps", _] =
       options.words().list() else panic("an option is left to a default")
     expect saved.size >= 2
-    for (_, svg) in saved { expect options_on(captions_on(page_of(svg))) == options }
+    for _, svg in saved { expect options_on(captions_on(page_of(svg))) == options }
 
     expect run_command("{options}{extras} --out board") == first
     expect board_files() == saved
