@@ -1,12 +1,13 @@
 // Lays out the pages that go on the notice board.
 import markup
+import ./card_table
 import ./cards { Cards, Suit }
-import ./drawing {
-  Style, card_table, faint_ink, felt, label, margin, page_height, page_width, placed, table_width,
-}
+import ./drawing { faint_ink, felt, placed }
+import ./paper { content_width, margin, page_height, page_width }
 import ./play { Position }
 import ./problem { Problem }
 import ./trick_grid
+import ./typesetting { Style, label }
 import ./wording
 
 // This is given the deal and not the Problem, so that it has no answer to give away.
@@ -20,10 +21,10 @@ pub fn problem_sheet(number: Int, start: Position, goal: Int, hint: Suit? = none
     ""
   }
 
-  drawing.sheet("{wording.title}, No. {number}", wording.made_with(number, start), page_height, [
+  paper.sheet("{wording.title}, No. {number}", wording.made_with(number, start), page_height, [
     label(wording.title, middle, 106, Style { ..plain, size: 56, color: felt, is_bold: true }),
     label("Problem No. {number}", middle, 148, Style { ..plain, color: faint_ink }),
-    placed(card_table(start, Cards.empty()), margin, 180),
+    placed(card_table.draw(start, Cards.empty()), margin, 180),
     label(wording.trumps(start), middle, 922, Style { ..plain, size: 28 }),
     label(wording.task(start, goal), middle, 964, plain),
     label(wording.question, middle, 1030, Style { ..plain, size: 36, color: felt, is_bold: true }),
@@ -61,7 +62,7 @@ pub fn solution_sheet(number: Int, posed: Problem) -> Text {
   answer = wording.answer(posed)
   var parts: List<Html> = [
     label(heading, margin, 58, Style { size: 20, color: faint_ink }),
-    label(answer, margin, 108, Style { size: 42, is_bold: true }.fitting(answer, table_width)),
+    label(answer, margin, 108, Style { size: 42, is_bold: true }.fitting(answer, content_width)),
   ]
   var y = 118
   for sentence in wording.explanation(posed) {
@@ -71,7 +72,7 @@ pub fn solution_sheet(number: Int, posed: Problem) -> Text {
 
   y += 24
   main_line = trick_grid.grid(wording.main_line_heading(posed), posed.main_line)
-  parts.push(placed(card_table(posed.start, posed.key), margin, y, diagram_scale))
+  parts.push(placed(card_table.draw(posed.start, posed.key), margin, y, diagram_scale))
   parts.push(placed(main_line, 480, y, main_line_scale))
 
   y += diagram_height + 24
@@ -96,5 +97,5 @@ pub fn solution_sheet(number: Int, posed: Problem) -> Text {
   y += row_pitch * posed.defenses.size.ceil_div(columns)
   parts.push(placed(trick_grid.legend(), margin, y))
   height = max(page_height, y + trick_grid.legend_height + margin)
-  drawing.sheet(heading, wording.made_with(number, posed.start), height, parts)
+  paper.sheet(heading, wording.made_with(number, posed.start), height, parts)
 }

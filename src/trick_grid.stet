@@ -1,8 +1,9 @@
 // Draws a line of play as a grid, with a row for each trick and a column for each seat.
 import markup
 import ./cards { Seat, rank_text }
-import ./drawing { Style, faint_ink, ink, label, pip, placed, suit_color, text_width, wrapped }
+import ./drawing { faint_ink, ink, pip, placed, suit_color }
 import ./lines { Line, Play, PlayedTrick }
+import ./typesetting { Style, label, text_width, wrapped }
 import ./wording
 
 pub const width = 240

@@ -1,13 +1,13 @@
 // Lays out the other defenses on as many pages of A4 as they need.
 import markup
-import ./drawing {
-  Style, card_table, faint_ink, felt, label, margin, page_height, page_width, placed, table_width,
-  wrapped,
-}
+import ./card_table
+import ./drawing { faint_ink, felt, placed }
 import ./lines { Line }
+import ./paper { content_width, margin, page_height, page_width }
 import ./problem { Problem }
 import ./sheets { columns, diagram_height, diagram_scale, gutter }
 import ./trick_grid
+import ./typesetting { Style, label, wrapped }
 import ./variations { Variations }
 import ./wording
 
@@ -43,8 +43,8 @@ pub fn pages(number: Int, posed: Problem, found: Variations) -> List<Text> {
   heading = "{wording.title}, No. {number}: the variations"
   List.filled_by(bodies.size, at => {
     count = "page {at + 1} of {bodies.size}"
-    faint = Style { size: 20, color: faint_ink }.fitting(heading + count, table_width - gutter)
-    drawing.sheet("{heading}, {count}", wording.made_with(number, posed.start), page_height, [
+    faint = Style { size: 20, color: faint_ink }.fitting(heading + count, content_width - gutter)
+    paper.sheet("{heading}, {count}", wording.made_with(number, posed.start), page_height, [
       label(heading, margin, 58, faint),
       label(count, page_width - margin, 58, Style { ..faint, anchor: :right }),
       deal_and_lead(posed),
@@ -62,7 +62,7 @@ pub fn pages(number: Int, posed: Problem, found: Variations) -> List<Text> {
 // The table, with the winning lead, the trumps and the task beside it.
 fn deal_and_lead(posed: Problem) -> Html {
   var parts: List<Html> = [
-    placed(card_table(posed.start, posed.key), margin, diagram_top, diagram_scale),
+    placed(card_table.draw(posed.start, posed.key), margin, diagram_top, diagram_scale),
   ]
   var y = diagram_top
   for (sentence, style) in [

@@ -1,4 +1,5 @@
 import ./page { page_of }
+import ./paper { page_height, sheet }
 
 test "no letter is wider in DejaVu Serif than is allowed for" {
   is_bold = each(false, true)
