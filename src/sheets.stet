@@ -3,6 +3,10 @@ import markup
 import ./card_table
 import ./cards { Cards, Suit }
 import ./drawing { faint_ink, felt, placed }
+import ./page_layout {
+  beside_diagram, columns, diagram, diagram_height, grid_row, grid_row_height, gutter,
+  running_heading, section_title,
+}
 import ./paper { content_width, margin, page_height, page_width }
 import ./play { Position }
 import ./problem { Problem }
@@ -50,10 +54,6 @@ pub fn problem_sheet(number: Int, start: Position, goal: Int, hint: Suit? = none
   ])
 }
 
-pub const columns = 3
-pub const gutter = 20
-pub const diagram_scale = 0.55
-pub const diagram_height = 374
 const main_line_scale = 1.33
 
 // The page is as long as the problem's, or longer if the defenses need more room.
@@ -61,7 +61,7 @@ pub fn solution_sheet(number: Int, posed: Problem) -> Text {
   heading = "{wording.title}, No. {number}: the solution"
   answer = wording.answer(posed)
   var parts: List<Html> = [
-    label(heading, margin, 58, Style { size: 20, color: faint_ink }),
+    running_heading(heading),
     label(answer, margin, 108, Style { size: 42, is_bold: true }.fitting(answer, content_width)),
   ]
   var y = 118
@@ -72,29 +72,23 @@ pub fn solution_sheet(number: Int, posed: Problem) -> Text {
 
   y += 24
   main_line = trick_grid.grid(wording.main_line_heading(posed), posed.main_line)
-  parts.push(placed(card_table.draw(posed.start, posed.key), margin, y, diagram_scale))
-  parts.push(placed(main_line, 480, y, main_line_scale))
+  parts.push(diagram(posed, y))
+  parts.push(placed(main_line, beside_diagram, y, main_line_scale))
 
   y += diagram_height + 24
   task = "{wording.trumps(posed.start)} {wording.task(posed.start, posed.goal)}"
   parts.push(label(task, margin, y, Style { size: 15, color: faint_ink }))
 
   y += 46
-  parts.push(label("The defense to each wrong lead", margin, y, Style {
-    size: 24,
-    color: felt,
-    is_bold: true,
-  }))
+  parts.push(section_title("The defense to each wrong lead", y))
 
   y += gutter
-  row_pitch = trick_grid.height(posed.start.tricks_left) + gutter
-  for at, defense in posed.defenses {
-    left = margin + (trick_grid.width + gutter) * (at % columns)
-    grid = trick_grid.grid(wording.defense_heading(defense), defense)
-    parts.push(placed(grid, left, y + row_pitch * (at / columns)))
+  for row in posed.defenses.chunks(columns) {
+    grids = row.map(line => trick_grid.grid(wording.defense_heading(line), line))
+    parts.push(grid_row(grids, margin, y))
+    y += grid_row_height(posed)
   }
 
-  y += row_pitch * posed.defenses.size.ceil_div(columns)
   parts.push(placed(trick_grid.legend(), margin, y))
   height = max(page_height, y + trick_grid.legend_height + margin)
   paper.sheet(heading, wording.made_with(number, posed.start), height, parts)

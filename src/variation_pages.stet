@@ -1,18 +1,19 @@
 // Lays out the other defenses on as many pages of A4 as they need.
 import markup
-import ./card_table
-import ./drawing { faint_ink, felt, placed }
+import ./drawing { placed }
 import ./lines { Line }
-import ./paper { content_width, margin, page_height, page_width }
+import ./page_layout {
+  beside_diagram, columns, diagram, diagram_height, grid_row, grid_row_height, gutter,
+  running_heading, section_title,
+}
+import ./paper { margin, page_height, page_width }
 import ./problem { Problem }
-import ./sheets { columns, diagram_height, diagram_scale, gutter }
 import ./trick_grid
 import ./typesetting { Style, label, wrapped }
 import ./variations { Variations }
 import ./wording
 
 const diagram_top = 72
-const notes_left = 480
 const title_baseline = diagram_top + diagram_height + 34
 const blocks_top = title_baseline + 12
 const legend_top = page_height - margin - trick_grid.legend_height
@@ -27,7 +28,7 @@ const max_list_rows = (room - gutter) / list_pitch - 1
 data Block { piece: Html, height: Int }
 
 pub fn pages(number: Int, posed: Problem, found: Variations) -> List<Text> {
-  blocks = found.different.chunks(columns).map(some_lines => row_of_grids(some_lines))
+  blocks = found.different.chunks(columns).map(some_lines => row_of_variations(posed, some_lines))
     + found.indifferent.chunks(max_list_rows).map(some_lines => closing_list(some_lines))
   var bodies: List<List<Html>> = [[]], used = 0
   for block in blocks {
@@ -43,16 +44,10 @@ pub fn pages(number: Int, posed: Problem, found: Variations) -> List<Text> {
   heading = "{wording.title}, No. {number}: the variations"
   List.filled_by(bodies.size, at => {
     count = "page {at + 1} of {bodies.size}"
-    faint = Style { size: 20, color: faint_ink }.fitting(heading + count, content_width - gutter)
     paper.sheet("{heading}, {count}", wording.made_with(number, posed.start), page_height, [
-      label(heading, margin, 58, faint),
-      label(count, page_width - margin, 58, Style { ..faint, anchor: :right }),
+      running_heading(heading, count),
       deal_and_lead(posed),
-      label(wording.variations_title(found), margin, title_baseline, Style {
-        size: 24,
-        color: felt,
-        is_bold: true,
-      }),
+      section_title(wording.variations_title(found), title_baseline),
       "{bodies[at]}",
       placed(trick_grid.legend(has_frame: true), margin, legend_top),
     ])
@@ -61,18 +56,16 @@ pub fn pages(number: Int, posed: Problem, found: Variations) -> List<Text> {
 
 // The table, with the winning lead, the trumps and the task beside it.
 fn deal_and_lead(posed: Problem) -> Html {
-  var parts: List<Html> = [
-    placed(card_table.draw(posed.start, posed.key), margin, diagram_top, diagram_scale),
-  ]
+  var parts: List<Html> = [diagram(posed, diagram_top)]
   var y = diagram_top
   for (sentence, style) in [
     (wording.answer(posed), Style { size: 27, is_bold: true }),
     (wording.trumps(posed.start), Style { size: 18 }),
     (wording.task(posed.start, posed.goal), Style { size: 18 }),
   ] {
-    for row in wrapped(sentence.words().list(), style.size, page_width - margin - notes_left) {
+    for row in wrapped(sentence.words().list(), style.size, page_width - margin - beside_diagram) {
       y += style.size + 6
-      parts.push(label(row, notes_left, y, style))
+      parts.push(label(row, beside_diagram, y, style))
     }
 
     y += 12
@@ -81,14 +74,10 @@ fn deal_and_lead(posed: Problem) -> Html {
   "{parts}"
 }
 
-fn row_of_grids(variations: [Line]) -> Block {
+fn row_of_variations(posed: Problem, variations: [Line]) -> Block {
   top = variations.map(line => trick_grid.headroom(line)).max() else panic("a row has a grid")
-  grids = List.filled_by(
-    variations.size,
-    at => placed(trick_grid.variation_grid(variations[at]), (trick_grid.width + gutter) * at, top),
-  )
-  tricks = variations[0].opening().position.tricks_left
-  Block { piece: "{grids}", height: top + trick_grid.height(tricks) + gutter }
+  grids = variations.map(line => trick_grid.variation_grid(line))
+  Block { piece: grid_row(grids, 0, top), height: top + grid_row_height(posed) }
 }
 
 fn closing_list(defenses: [Line]) -> Block {
