@@ -12,7 +12,7 @@ const column_width = (width - number_width) / 4
 const heading_height = 44
 const row_height = 24
 const heading_pitch = 20
-const heading_size = 17
+const heading_style = Style { size: 17, is_bold: true }
 
 const won_color = "#cbe8d3"
 const lost_color = "#f6d9d2"
@@ -20,9 +20,31 @@ const lost_color = "#f6d9d2"
 pub fn height(tricks: Int) -> Int { heading_height + row_height * tricks }
 
 // The grid, with its top left corner at the origin.
-pub fn grid(heading: Str, line: Line) -> Html {
-  // A long run of equals needs smaller type.
-  heading_style = Style { size: heading_size, is_bold: true }.fitting(heading, width)
+pub fn grid(heading: Str, line: Line) -> Html { grid_under([heading], line) }
+
+// The grid of a variation, with a frame around the defender's changed card.
+pub fn variation_grid(line: Line) -> Html {
+  top = heading_height + row_height * (line.trial_at / 4)
+  changed_card = frame(column_left(line.trial().seat()), top, column_width)
+  "{grid_under(heading_rows(line), line)}{changed_card}"
+}
+
+// How far a variation's heading reaches above the origin.
+pub fn headroom(line: Line) -> Int { heading_pitch * (heading_rows(line).size - 1) }
+
+fn heading_rows(line: Line) -> List<Text> {
+  wrapped(wording.variation_heading_pieces(line), heading_style.size, width)
+}
+
+// A heading of several rows grows upward from the origin, so that grids side by side are level.
+fn grid_under(heading: [Text], line: Line) -> Html {
+  last = heading.size - 1
+  labels = List.filled_by(heading.size, at => {
+    // A long run of equals needs smaller type.
+    style = heading_style.fitting(heading[at], width)
+    label(heading[at], 0, 16 - heading_pitch * (last - at), style)
+  })
+
   seat_style = Style { size: 12, color: faint_ink, anchor: :center }
   seats =
     Seat.all.map(seat => label(seat.title, column_left(seat) + column_width / 2, 38, seat_style))
@@ -30,36 +52,12 @@ pub fn grid(heading: Str, line: Line) -> Html {
   for at, trick in line.tricks_played() { rows.push(row(at, trick)) }
 
   """
-    <g class="line">
-    {label(heading, 0, 16, heading_style)}
+    {labels[..last]}<g class="line">
+    {labels[last]}
     <rect y="23" width="{width}" height="1" fill="{ink}"/>
     {seats}{rows}</g>
 
     """
-}
-
-// A variation's heading is too long for one row. The trick and the result stay together.
-fn heading_rows(line: Line) -> List<Text> {
-  heading = wording.variation_heading(line)
-  at = heading.find_bytes("to trick") else panic("a heading names its trick")
-  wrapped(heading[..at].words().list() + [heading[at..]], heading_size, width)
-}
-
-// How far a variation's heading reaches above the origin.
-pub fn headroom(line: Line) -> Int { heading_pitch * (heading_rows(line).size - 1) }
-
-// The grid of a variation, with a frame around the defender's changed card. The last row of the
-// heading is where another grid's would be, so that grids side by side are level.
-pub fn variation_grid(line: Line) -> Html {
-  var rows = heading_rows(line), parts = List<Html>()
-  last = rows.pop() else panic("a heading has words")
-  for at, words in rows {
-    y = 16 - heading_pitch * (rows.size - at)
-    parts.push(label(words, 0, y, Style { size: heading_size, is_bold: true }))
-  }
-
-  top = heading_height + row_height * (line.trial_at / 4)
-  "{parts}{grid(last, line)}{frame(column_left(line.trial().seat()), top, column_width)}"
 }
 
 fn column_left(seat: Seat) -> Int { number_width + column_width * Int(seat) }

@@ -37,7 +37,7 @@ pub fn Style.fitting(self, text: Str, width: Int) -> Style {
 }
 
 // Fills rows with as many of the pieces as fit in `width`, with a space between them.
-pub fn wrapped(pieces: [Str], size: Int, width: Int) -> List<Text> {
+pub fn wrapped(pieces: [Text], size: Int, width: Int) -> List<Text> {
   var rows = List<Text>()
   for piece in pieces {
     if edit rows.last() is some(row) and text_width("{row} {piece}", size) <= width {

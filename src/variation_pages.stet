@@ -63,7 +63,8 @@ fn deal_and_lead(posed: Problem) -> Html {
     (wording.trumps(posed.start), Style { size: 18 }),
     (wording.task(posed.start, posed.goal), Style { size: 18 }),
   ] {
-    for row in wrapped(sentence.words().list(), style.size, page_width - margin - beside_diagram) {
+    words = sentence.words().map(word => "{word}")
+    for row in wrapped(words, style.size, page_width - margin - beside_diagram) {
       y += style.size + 6
       parts.push(label(row, beside_diagram, y, style))
     }

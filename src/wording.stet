@@ -78,17 +78,25 @@ pub fn defense_heading(defense: Line) -> Text {
   "{leads}? {result}"
 }
 
-// The card that a line tries in place of the main line's, as in "West leads the ♦Q to trick 2".
-pub fn other_defense(line: Line) -> Text {
+// The card that a line tries in place of the main line's, as in "West leads the ♦Q".
+fn changed_play(line: Line) -> Text {
   trial = line.trial()
   verb = if trial.position.trick is none { "leads" } else { "plays" }
-  names = any_of(equals_of(trial.position, trial.card))
-  "{trial.seat().title} {verb} the {names} to trick {line.trial_at / 4 + 1}"
+  "{trial.seat().title} {verb} the {any_of(equals_of(trial.position, trial.card))}"
 }
 
-pub fn variation_heading(line: Line) -> Text {
-  "If {other_defense(line)}: {line.tricks.with_noun("trick")}"
+fn changed_trick(line: Line) -> Text { "to trick {line.trial_at / 4 + 1}" }
+
+pub fn other_defense(line: Line) -> Text { "{changed_play(line)} {changed_trick(line)}" }
+
+// A variation's heading, cut wherever a new row may start. The trick and the result stay together.
+pub fn variation_heading_pieces(line: Line) -> List<Text> {
+  opening = "If {changed_play(line)}"
+  ending = "{changed_trick(line)}: {line.tricks.with_noun("trick")}"
+  opening.words().map(word => "{word}") + [ending]
 }
+
+pub fn variation_heading(line: Line) -> Text { variation_heading_pieces(line).join(" ") }
 
 // The heading of the section on variations, or all of it if there are none.
 pub fn variations_title(found: Variations) -> Str {
