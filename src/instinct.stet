@@ -1,9 +1,17 @@
-// How a club player would play without looking ahead. No promise depends on these guesses.
+// How a club player would play without looking ahead.
+//
+// These are guesses, but they're frozen. `natural_card` chooses among equally good plays, decides
+// every "!", and through the score decides every number's deal. Even a better guess would give a
+// club the wrong solution to last week's problem. The proofs allow any guess, so it's
+// test/numbers.sh that notices a change.
 import ./cards { Card, Cards, Seat, ace, next_seat, partner }
 import ./play { Position, Trick }
 
 // Whether neither opponent of `seat` holds a higher card of the same suit. Cards that have been
 // played don't count, so during a trick this can be true of a card that's already beaten.
+//
+// This one is no guess: it defines "top winner" in the proved rules of problem.stet and
+// surprise.stet, so a change here changes what they promise.
 pub fn is_top_winner(position: Position, seat: Seat, card: Card) -> Bool {
   claim result == every other: Seat, held: Card {
     if other.is_defender() != seat.is_defender() and position.hand(other).has(held) {
@@ -43,12 +51,18 @@ pub fn natural_card(position: Position, options: Cards) -> Card? {
   chosen
 }
 
+// What each drawback adds to a card's rank. Each outweighs the rank and the drawbacks before it
+// together. These are frozen: a change gives numbers new deals.
+const winner_cost = 16
+const trump_cost = 32
+const unsafe_cost = 64
+
 // Orders a player's cards: those that make sure of the trick come first, and cheap before dear.
 fn reluctance(position: Position, card: Card) -> Int {
   is_winner = is_top_winner(position, position.turn, card)
-  price = card.rank + 16 * Int(is_winner) + 32 * Int(card.suit == position.trump)
+  price = card.rank + winner_cost * Int(is_winner) + trump_cost * Int(card.suit == position.trump)
   trick = position.trick_with(card)
-  if is_safe(position, trick) { price } else { 64 + price }
+  if is_safe(position, trick) { price } else { unsafe_cost + price }
 }
 
 // Whether the side on turn is winning this trick, and no opponent who's still to play can take it.

@@ -42,10 +42,14 @@ table Trumps | suit: Suit? {
 // A number that's chosen at random is short enough to copy from the notice board.
 const max_random_number = 999_999
 
-// Half of all problems have no trumps.
+// A number's trumps are drawn from a random stream of their own, apart from its deal's. Both of
+// these are frozen: a change gives numbers new trumps, and so new deals.
+const trump_stream = 1
+const notrump_chance = 0.5
+
 fn usual_trump(number: Number) -> Suit? {
-  var rng = random.stream(number, 1)
-  if rng.chance(0.5) { none } else { rng.choice(Suit.all) }
+  var rng = random.stream(number, trump_stream)
+  if rng.chance(notrump_chance) { none } else { rng.choice(Suit.all) }
 }
 
 fn pictures_of(number: Number, posed: Problem, hint: Suit?, others: Variations?) -> Pictures {

@@ -1,4 +1,7 @@
 // Deals small endings, and swaps their cards until one is a surprising problem.
+//
+// A number has to keep its deal, so the whole search is frozen: its constants, which swaps it
+// keeps, and the order in which it draws random numbers. test/numbers.sh notices a change.
 import random { Rng }
 import ./cards { Card, Cards, Seat, Suit, ace }
 import ./instinct { natural_card }
@@ -125,16 +128,20 @@ fn hand_out(edit hands: [Cards; 4], suit: Suit, holders: [Seat]) {
 
 type Verdict = done(Problem) | unfinished(score: Int)
 
-// Flawed deals score below any problem, but in an order that leads toward one.
+// Flawed deals score below any problem, but in an order that leads toward one. These are frozen: a
+// change gives numbers new deals.
+const flawed_score = -100
+const hopeless_score = -200
+
 fn judge(start: Position) -> Verdict {
   proved require start.is_start()
   claim if result is :done(posed) { posed.start == start and surprise.is_surprising(posed) }
 
   posed = pose(start) catch flaw {
     return :unfinished(match flaw {
-      :top_winners => -100
-      :several_leads(count) => -100 - count
-      :every_lead_wins => -200
+      :top_winners => flawed_score
+      :several_leads(count) => flawed_score - count
+      :every_lead_wins => hopeless_score
     })
   }
 

@@ -1,4 +1,7 @@
 // Judges how surprising a problem's winning lead is.
+//
+// The score steers the search, so what counts as a twist, the points and the least scores are all
+// frozen: a change gives numbers new deals, which test/numbers.sh notices.
 import ./cards { Card, Seat }
 import ./instinct { is_top_winner, natural_card }
 import ./lines { Line, Play }
@@ -67,7 +70,7 @@ spec fn holds_winner(position: Position, seat: Seat, card: Card) -> Bool {
   position.hand(seat).has(card) and is_top_winner(position, seat, card) and not is_beaten
 }
 
-// The score steers the search, so a change here gives numbers new deals.
+// These are frozen: a change gives numbers new deals.
 table twist_points(twist: Twist) -> Int {
   :underlead(_)          => 3
   :sacrifice(_)          => 3
@@ -144,6 +147,12 @@ fn forced_loss(thrown: Play) -> Twist? {
   }
 }
 
+// The rest of the score's points, which are frozen too.
+const find_points = 2
+const wrong_lead_points = 1
+const trap_points = 1
+const missing_trick_cost = 4
+
 // Twists count most, then North's and South's finds, then wrong leads. A wrong lead counts double
 // if it takes a find to beat it. Missing the goal that an ending deserves costs more than any of
 // them.
@@ -152,7 +161,11 @@ pub fn score(posed: Problem) -> Int {
   traps =
     posed.defenses.count(line => line.plays.any(each => each.is_find and each.seat().is_defender()))
   shortfall = max(least_goal(posed.start.tricks_left) - posed.goal, 0)
-  twist_score(posed.main_line) + 2 * finds + posed.defenses.size + traps - 4 * shortfall
+  twist_score(posed.main_line)
+    + find_points * finds
+    + wrong_lead_points * posed.defenses.size
+    + trap_points * traps
+    - missing_trick_cost * shortfall
 }
 
 // An ending is about winning most of the tricks.
