@@ -70,7 +70,7 @@ pub fn random_problem(seed: Int, size: Int, trump: Suit?) -> Problem {
   }
 }
 
-// What `--number 5 --cards 8` makes. Its seven defenses don't fit on a page of A4.
+// What `--number 5 --cards 8` makes. Its seven refutations don't fit on a page of A4.
 pub fn longest_problem() -> Problem {
   problem.pose(
     deal_of(

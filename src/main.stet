@@ -52,11 +52,11 @@ fn usual_trump(number: Number) -> Suit? {
   if rng.chance(notrump_chance) { none } else { rng.choice(Suit.all) }
 }
 
-fn pictures_of(number: Number, posed: Problem, hint: Suit?, others: Variations?) -> Pictures {
+fn pictures_of(number: Number, posed: Problem, hint: Suit?, variations: Variations?) -> Pictures {
   Pictures {
     problem: sheets.problem_sheet(number, posed.start, posed.goal, hint),
     solution: sheets.solution_sheet(number, posed),
-    pages: if others is some(found) { variation_pages.pages(number, posed, found) } else { [] },
+    pages: if variations is some(found) { variation_pages.pages(number, posed, found) } else { [] },
   }
 }
 
@@ -66,14 +66,14 @@ fn main() -> u8 {
   trump = if options.trumps is some(chosen) { chosen.suit } else { usual_trump(number) }
   posed = maker.make(number, options.cards, trump)
   hint: Suit? = if options.hint { hint_for(posed) } else { none }
-  others: Variations? = if options.variations { variations_of(posed) } else { none }
+  variations: Variations? = if options.variations { variations_of(posed) } else { none }
   if options.out is some(folder) {
-    pictures = pictures_of(number, posed, hint, others)
+    pictures = pictures_of(number, posed, hint, variations)
     saving.save(folder.path(), number, pictures) catch e { return io.report(1, "lasttricks: {e}") }
   }
 
   question = printout.problem_text(number, posed.start, posed.goal, hint)
-  io.with_stdout(add => add("{question}\n{printout.solution_text(posed, others)}")) catch e {
+  io.with_stdout(add => add("{question}\n{printout.solution_text(posed, variations)}")) catch e {
     return io.report(1, "lasttricks: the output is incomplete: {e}")
   }
 

@@ -20,15 +20,15 @@ pub fn problem_text(number: Int, start: Position, goal: Int, hint: Suit? = none)
   if hint is some(suit) { "{text}{wording.hint(suit)}\n" } else { text }
 }
 
-pub fn solution_text(posed: Problem, others: Variations? = none) -> Text {
+pub fn solution_text(posed: Problem, variations: Variations? = none) -> Text {
   var text = "Solution: {wording.answer(posed)}\n"
   for sentence in wording.explanation(posed) { text += "{sentence}\n" }
   text += "\n{wording.main_line_heading(posed)}\n{line_text(posed.main_line)}"
-  for defense in posed.defenses {
-    text += "\n{wording.defense_heading(defense)}\n{line_text(defense)}"
+  for line in posed.refutations {
+    text += "\n{wording.refutation_heading(line)}\n{line_text(line)}"
   }
 
-  if others is some(found) { text += "\n{variations_text(found)}" }
+  if variations is some(found) { text += "\n{variations_text(found)}" }
   text + "\n! marks {wording.find_legend}.\n"
 }
 

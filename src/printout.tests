@@ -3,7 +3,7 @@ import ./helpers { cards_named, deal_of, longest_problem, random_deal, random_pr
 import ./maker { HandSize }
 import ./model
 
-test "a throw-in, from the diagram to the last defense" {
+test "a throw-in, from the diagram to the last refutation" {
   posed = problem.pose(deal_of("SA SQ H2 / SK SJ HA / S3 S2 HT / S5 S4 H4"))
   expect problem_text(7, posed.start, posed.goal) == """
     Win the Last Tricks, No. 7
@@ -89,11 +89,11 @@ test "each hand is printed under its own name" (seed: u32, size: HandSize) {
 // Has the model play each line's printed cards, and say who plays them and who wins.
 fn check_lines(posed: Problem) {
   paragraphs = solution_text(posed).split_text("\n\n").list()
-  expect paragraphs.size == posed.defenses.size + 3
-  for at, line in [posed.main_line] + posed.defenses {
+  expect paragraphs.size == posed.refutations.size + 3
+  for at, line in [posed.main_line] + posed.refutations {
     rows = paragraphs[at + 1].lines()
     expect rows[0]
-      == if at == 0 { wording.main_line_heading(posed) } else { wording.defense_heading(line) }
+      == if at == 0 { wording.main_line_heading(posed) } else { wording.refutation_heading(line) }
 
     var table = model.table_of(posed.start), printed = List<(Card, Bool)>()
     for number, row in rows[1..] {

@@ -8,13 +8,14 @@ import ./lines { Line, play_out }
 import ./play { Position, Tricks, is_legal }
 import ./solver { Solver, can_make, is_worth, lower_goal_makes, within_reach, worth_is_kept }
 
-// A deal that keeps all of the spec's promises. The key is the winning lead, with its equals.
+// A deal that keeps all of the spec's promises. The key is the winning lead, with its equals. A
+// refutation is the line that shows how a wrong lead is beaten.
 pub type Problem {
   pub readonly start: Position,
   pub readonly goal: Tricks,
   pub readonly key: Cards,
   pub readonly main_line: Line,
-  pub readonly defenses: List<Line>,
+  pub readonly refutations: List<Line>,
 }
   // The goal can be made against any defense, and the defenders can prevent a trick more.
   claim @start.is_start() and is_worth(@start, @goal)
@@ -35,20 +36,22 @@ pub type Problem {
   }
   claim @main_line.tricks == @goal
   // Every line has the best play for both sides from its opening lead on.
-  claim @main_line.trial_at == 0 and every line in @defenses { line.trial_at == 0 }
-  // There's a way to go wrong, and each way has a defense that beats the goal.
-  claim @defenses.size > 0
-  claim every line in @defenses { line.opening().position == @start and line.tricks < @goal }
+  claim @main_line.trial_at == 0 and every line in @refutations { line.trial_at == 0 }
+  // There's a way to go wrong, and each way has a refutation that beats the goal.
+  claim @refutations.size > 0
+  claim every line in @refutations { line.opening().position == @start and line.tricks < @goal }
   claim every lead: Card {
-    if @start.hand(:south).has(lead) and not @key.has(lead) { is_answered(@start, @defenses, lead) }
+    if @start.hand(:south).has(lead) and not @key.has(lead) {
+      is_answered(@start, @refutations, lead)
+    }
   }
 
 spec fn is_winning_lead(start: Position, goal: Int, lead: Card) -> Bool {
   is_legal(start, lead) and can_make(start.after(lead), goal)
 }
 
-spec fn is_answered(start: Position, defenses: [Line], lead: Card) -> Bool {
-  any line in defenses { are_equals(start, :south, line.opening().card, lead) }
+spec fn is_answered(start: Position, refutations: [Line], lead: Card) -> Bool {
+  any line in refutations { are_equals(start, :south, line.opening().card, lead) }
 }
 
 // Whether the goal can be made by playing a top winner to the first trick: either this lead is one,
@@ -126,8 +129,8 @@ pub fn pose(start: Position) -> Problem {
   proof cashing_starts_with_a_top_winner(start, goal)
   main_line = play_out(edit solver, start, lead)
   proof worth_is_kept(start, lead, goal, main_line.tricks)
-  defenses = defend(edit solver, start, goal, wrong_leads)
-  Problem { start, goal, key, main_line, defenses }
+  refutations = refute(edit solver, start, goal, wrong_leads)
+  Problem { start, goal, key, main_line, refutations }
 }
 
 fn are_one_lead(start: Position, leads: Cards, lead: Card) -> Bool {
@@ -182,7 +185,7 @@ fn starts_with_top_winner(edit solver: Solver, start: Position, goal: Int, lead:
 }
 
 // Plays out each wrong lead, or the lowest of those that are equals.
-fn defend(edit solver: Solver, start: Position, goal: Int, leads: Cards) -> List<Line> {
+fn refute(edit solver: Solver, start: Position, goal: Int, leads: Cards) -> List<Line> {
   proved require start.is_start()
   proved require every lead: Card {
     if leads.has(lead) {
@@ -196,21 +199,21 @@ fn defend(edit solver: Solver, start: Position, goal: Int, leads: Cards) -> List
     if leads.has(lead) { is_answered(start, result, lead) }
   }
 
-  var defenses = List<Line>(), left = leads
+  var refutations = List<Line>(), left = leads
   while left.first() is some(lead) {
     invariant every each: Card {
       if left.has(each) { leads.has(each) }
     }
 
     invariant every each: Card {
-      if leads.has(each) and not left.has(each) { is_answered(start, defenses, each) }
+      if leads.has(each) and not left.has(each) { is_answered(start, refutations, each) }
     }
 
-    defense = play_out(edit solver, start, lead)
-    proof lower_goal_makes(start.after(lead), goal, defense.tricks)
-    defenses.push(defense)
+    refutation = play_out(edit solver, start, lead)
+    proof lower_goal_makes(start.after(lead), goal, refutation.tricks)
+    refutations.push(refutation)
     left = left.without(equals_of(start, lead))
   }
 
-  defenses
+  refutations
 }

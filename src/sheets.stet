@@ -56,7 +56,7 @@ pub fn problem_sheet(number: Int, start: Position, goal: Int, hint: Suit? = none
 
 const main_line_scale = 1.33
 
-// The page is as long as the problem's, or longer if the defenses need more room.
+// The page is as long as the problem's, or longer if the refutations need more room.
 pub fn solution_sheet(number: Int, posed: Problem) -> Text {
   heading = "{wording.title}, No. {number}: the solution"
   answer = wording.answer(posed)
@@ -83,8 +83,8 @@ pub fn solution_sheet(number: Int, posed: Problem) -> Text {
   parts.push(section_title("The defense to each wrong lead", y))
 
   y += gutter
-  for row in posed.defenses.chunks(columns) {
-    grids = row.map(line => trick_grid.grid(wording.defense_heading(line), line))
+  for row in posed.refutations.chunks(columns) {
+    grids = row.map(line => trick_grid.grid(wording.refutation_heading(line), line))
     parts.push(grid_row(grids, margin, y))
     y += grid_row_height(posed)
   }

@@ -43,8 +43,8 @@ test "the solution sheet raises the key, and shows every card of every line" {
   expect svg.count("fill=\"#ffe9a8\"") == posed.key.count()
 
   grids = svg.split_text("<g class=\"line\">").list()[1..]
-  expect grids.size == 1 + posed.defenses.size
-  for at, line in [posed.main_line] + posed.defenses {
+  expect grids.size == 1 + posed.refutations.size
+  for at, line in [posed.main_line] + posed.refutations {
     expect labels_in(grids[at]) == line.plays.map(each => "{each.seat().title} {each.card}")
   }
 }
@@ -214,10 +214,10 @@ fn expected_rows(start: Position, line: Line) -> List<List<DrawnPlay>> {
 fn check_grids(posed: Problem) {
   grids = grids_on(page_of(solution_sheet(12, posed)))
   expect grids.map(grid => grid.rows)
-    == ([posed.main_line] + posed.defenses).map(line => expected_rows(posed.start, line))
+    == ([posed.main_line] + posed.refutations).map(line => expected_rows(posed.start, line))
   expect grids.map(grid => grid.heading)
     == [wording.main_line_heading(posed)]
-      + posed.defenses.map(line => wording.defense_heading(line))
+      + posed.refutations.map(line => wording.refutation_heading(line))
 }
 
 test "each line's grid has its heading, cards, arrows and shading" (seed: u32, trump: Suit?) {
@@ -226,7 +226,7 @@ test "each line's grid has its heading, cards, arrows and shading" (seed: u32, t
 
 test "so does each grid of the longest solution, in which some plays are marked" {
   posed = longest_problem()
-  expect posed.defenses.size == 7 and posed.main_line.plays.any(each => each.is_find)
+  expect posed.refutations.size == 7 and posed.main_line.plays.any(each => each.is_find)
   check_grids(posed)
 }
 

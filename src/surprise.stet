@@ -158,12 +158,13 @@ const missing_trick_cost = 4
 // them.
 pub fn score(posed: Problem) -> Int {
   finds = posed.main_line.plays.count(each => each.is_find and not each.seat().is_defender())
-  traps =
-    posed.defenses.count(line => line.plays.any(each => each.is_find and each.seat().is_defender()))
+  traps = posed.refutations.count(
+    line => line.plays.any(each => each.is_find and each.seat().is_defender())
+  )
   shortfall = max(least_goal(posed.start.tricks_left) - posed.goal, 0)
   twist_score(posed.main_line)
     + find_points * finds
-    + wrong_lead_points * posed.defenses.size
+    + wrong_lead_points * posed.refutations.size
     + trap_points * traps
     - missing_trick_cost * shortfall
 }

@@ -1,4 +1,5 @@
-// Answers the other defenses to the winning lead.
+// Answers the other defenses to the winning lead. A defense is a card that West or East could play
+// in place of the main line's, and a variation is the line that answers it.
 import ./cards { Card }
 import ./equals { are_equals, equals_of }
 import ./lines { Line }

@@ -66,13 +66,13 @@ fn describe(twist: Twist, lead: Card) -> Text {
 
 pub fn main_line_heading(posed: Problem) -> Text { "Main line: {posed.goal.with_noun("trick")}" }
 
-pub fn defense_heading(defense: Line) -> Text {
-  opening = defense.opening()
+pub fn refutation_heading(refutation: Line) -> Text {
+  opening = refutation.opening()
   leads = any_of(equals_of(opening.position, opening.card))
-  result = if defense.tricks == 0 {
+  result = if refutation.tricks == 0 {
     "No tricks"
   } else {
-    "Only {defense.tricks.with_noun("trick")}"
+    "Only {refutation.tricks.with_noun("trick")}"
   }
 
   "{leads}? {result}"

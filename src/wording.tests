@@ -49,9 +49,9 @@ test "each of South's cards is named once, with the result that the model gives 
   var named = cards_named(answer(posed))
   expect named.all(lead => table.after(lead).best_result() == posed.goal)
   expect main_line_heading(posed).starts_with("Main line: {table.best_result()} trick")
-  for defense in posed.defenses {
-    heading = defense_heading(defense)
-    expect cards_named(heading).last() == defense.opening().card
+  for line in posed.refutations {
+    heading = refutation_heading(line)
+    expect cards_named(heading).last() == line.opening().card
     for lead in cards_named(heading) {
       expect heading.ends_with(result_in_words(table.after(lead).best_result()))
       named.push(lead)
@@ -210,7 +210,7 @@ test "every legend says of a \"!\" what the model finds true of each one" (
 ) {
   posed = random_problem(seed, 4, trump)
   found = variations_of(posed)
-  for line in [posed.main_line] + posed.defenses + found.different {
+  for line in [posed.main_line] + posed.refutations + found.different {
     var table = model.table_of(posed.start)
     for each in line.plays {
       expect not each.is_find or others_cost_a_trick(table, each.card)

@@ -13,7 +13,7 @@ lines=$(grep -c '^  8\. ' printed)
 [ "$(tail -n 1 board/problem-2.svg)" = '</svg>' ]
 [ "$(tail -n 1 board/solution-2.svg)" = '</svg>' ]
 
-# The Stet tests look closely at this problem's pictures, as `longest_problem`. Its seven defenses
+# The Stet tests look closely at this problem's pictures, as `longest_problem`. Its seven refutations
 # need more than a page of A4, so the lowest thing that's placed, the legend, has to be on the page.
 "$PROGRAM" --number 5 --cards 8 --out board > printed
 grep -qx 'Made with --number 5 --cards 8 --trumps notrump' printed
