@@ -3,6 +3,7 @@
 import server/scenarios {
   CommandResult, check_concurrent, main_host, read_file, run_command, start_command, write_file,
 }
+import ./blemishes { blemishes_in }
 import ./page { page_of }
 import ./reader { captions_on }
 
@@ -203,10 +204,11 @@ test "a winner is thrown away under partner's card, as a discard, or after a ruf
 test "the saved solution says which card the king falls under, as the text does" with scenarios {
   with_tool(() => {
     printed = run_command("--number 4 --out board").stdout
-    drawn = page_of(board_files()["solution-4.svg"])
-    expect captions_on(drawn).has("North has to play the ♥K under West's ♥A.")
-    expect captions_on(drawn)[1..4] == solution_in(printed).map(sentence => "{sentence}")
-    expect drawn.blemishes() == []
+    svg = board_files()["solution-4.svg"]
+    captions = captions_on(page_of(svg))
+    expect captions.has("North has to play the ♥K under West's ♥A.")
+    expect captions[1..4] == solution_in(printed).map(sentence => "{sentence}")
+    expect blemishes_in(svg) == []
   })
 }
 

@@ -2,6 +2,7 @@
 // the drawing code, and panics at any markup whose effect it doesn't know.
 import html { Tag }
 import ./cards { Suit }
+import ./fonts { Font }
 
 // A rectangle, measured from the page's top left corner.
 pub data Area { left: F64, top: F64, right: F64, bottom: F64 }
@@ -25,14 +26,11 @@ pub fn Area.overlaps(self, other: Area) -> Bool {
 // A panel is a filled rectangle. Trim is a shadow or a frame, which hides nothing.
 pub type Shape = words(Text) | pip(Suit) | arrow | panel | disc | trim
 
-// The `area` of words is what they take in Times, and they take `wide_area` in DejaVu Serif.
-pub data Mark { shape: Shape, area: Area, color: Text, wide_area: Area? = none }
+pub data Mark { shape: Shape, area: Area, color: Text }
 
 pub fn Mark.words(self) -> Text? {
   if @shape is :words(text) { text } else { none }
 }
-
-fn Mark.is_ink(self) -> Bool { @shape is :words(_) | :pip(_) | :arrow }
 
 // The marks are in the order that they're painted.
 pub data Page { area: Area, title: Text, marks: List<Mark>, fits_paper: Bool = false }
@@ -83,7 +81,8 @@ fn number(tag: Tag, name: Str) -> F64 {
 
 fn fill(tag: Tag) -> Text { tag.get("fill") else panic("a mark has no color") }
 
-pub fn page_of(svg: Str) -> Page {
+// The page as a viewer with this font shows it.
+pub fn page_of(svg: Str, font: Font = :times) -> Page {
   var page = Page { area: Frame {}.area(0.0, 0.0, 0.0, 0.0), title: "", marks: [] }
   var open = List<(Tag, Frame)>(), text = ""
   for token in html.tokens(svg) {
@@ -111,7 +110,7 @@ pub fn page_of(svg: Str) -> Page {
           page.fits_paper = true
         }
 
-        if name == "text" { page.marks.push(text_mark(tag, frame, text)) }
+        if name == "text" { page.marks.push(text_mark(tag, frame, text, font)) }
       }
       :comment(_) => panic("a comment could hide the answer")
     }
@@ -165,94 +164,9 @@ fn shape_mark(tag: Tag, frame: Frame) -> Mark {
   }
 }
 
-// The width in Times, as a share of the type's size. Letters of much the same width share a row.
-fn letter_width(letter: Char, is_bold: Bool) -> F64 {
-  (plain, bold) = match letter {
-    ' ' | '.' | ',' | '\'' => (0.25, 0.25)
-    'f' | 'i' | 'j' | 'l' | 't' | 'I' | '!' | ':' => (0.3, 0.33)
-    'r' | 's' | 'J' => (0.37, 0.44)
-    'a' | 'c' | 'e' | '?' => (0.44, 0.48)
-    '0'..='9' => (0.5, 0.5)
-    'm' | 'w' => (0.76, 0.8)
-    'a'..='z' => (0.5, 0.55)
-    'M' | 'W' => (0.94, 1.0)
-    'A'..='Z' => (0.72, 0.78)
-    else => (0.66, 0.66)
-  }
-
-  if is_bold { bold } else { plain }
-}
-
-// The plain and bold widths in DejaVu Serif, in thousandths of the type's size, as Chromium gave
-// them.
-const dejavu_widths: List<(Text, Int, Int)> = [
-  ("'", 275, 306),
-  ("j", 310, 362),
-  (" ,.", 318, 348),
-  ("il", 320, 380),
-  (":", 337, 369),
-  ("-", 338, 415),
-  ("f", 370, 430),
-  ("I", 395, 468),
-  ("J", 401, 473),
-  ("!", 402, 439),
-  ("t", 402, 462),
-  ("r", 478, 527),
-  ("s", 513, 563),
-  ("z", 527, 568),
-  ("?", 536, 586),
-  ("c", 560, 609),
-  ("x", 564, 596),
-  ("vy", 565, 581),
-  ("e", 592, 636),
-  ("a", 596, 648),
-  ("o", 602, 667),
-  ("k", 606, 693),
-  ("0123456789", 636, 696),
-  ("bdgpq", 640, 699),
-  ("hnu", 644, 727),
-  ("Y", 660, 714),
-  ("L", 664, 703),
-  ("T", 667, 744),
-  ("P", 673, 752),
-  ("S", 685, 722),
-  ("F", 694, 710),
-  ("Z", 695, 730),
-  ("X", 712, 776),
-  ("AV", 722, 776),
-  ("E", 730, 762),
-  ("B", 735, 845),
-  ("K", 747, 869),
-  ("R", 753, 831),
-  ("C", 765, 796),
-  ("G", 799, 854),
-  ("D", 802, 867),
-  ("OQ", 820, 871),
-  ("U", 843, 872),
-  ("w", 856, 861),
-  ("H", 872, 945),
-  ("N", 875, 914),
-  ("♠♥♦♣", 896, 896),
-  ("m", 948, 1058),
-  ("M", 1024, 1107),
-  ("W", 1028, 1123),
-]
-
-fn dejavu_width(letter: Char, is_bold: Bool) -> F64 {
-  (_, plain, bold) =
-    dejavu_widths.first_where(row => row.0.chars.has(letter)) else panic("an unknown letter")
-  F64(if is_bold { bold } else { plain }) / 1000.0
-}
-
-fn text_mark(tag: Tag, frame: Frame, text: Str) -> Mark {
-  size = number(tag, "font-size")
-  is_bold = tag.get("font-weight") == "bold"
-  var width = 0.0, wide = 0.0
-  for letter in text.chars {
-    width += size * letter_width(letter, is_bold)
-    wide += size * dejavu_width(letter, is_bold)
-  }
-
+fn text_mark(tag: Tag, frame: Frame, text: Str, font: Font) -> Mark {
+  thousandth = number(tag, "font-size") / 1000.0
+  width = thousandth * F64(font.width(text, tag.get("font-weight") == "bold"))
   share_before = match tag.get("text-anchor") else "start" {
     "start" => 0.0
     "middle" => 0.5
@@ -260,18 +174,10 @@ fn text_mark(tag: Tag, frame: Frame, text: Str) -> Mark {
     else => panic("an unknown anchor")
   }
 
-  (x, y) = (number(tag, "x"), number(tag, "y"))
-  Mark {
-    shape: :words(text),
-    area: frame.area(x - share_before * width, y - 0.7 * size, width, 0.9 * size),
-    color: fill(tag),
-    wide_area: frame.area(x - share_before * wide, y - 0.76 * size, wide, 0.98 * size),
-  }
-}
-
-// The page as a viewer without Times shows it.
-pub fn Page.in_dejavu(self) -> Page {
-  Page { ..self, marks: @marks.map(mark => Mark { ..mark, area: mark.wide_area else mark.area }) }
+  left = number(tag, "x") - share_before * width
+  top = number(tag, "y") - thousandth * F64(font.ascent)
+  height = thousandth * F64(font.ascent + font.descent)
+  Mark { shape: :words(text), area: frame.area(left, top, width, height), color: fill(tag) }
 }
 
 // A color's red, green and blue, from 0 to 255.
@@ -284,47 +190,4 @@ pub fn channels(color: Str) -> List<Int> {
   }
 
   pairs.map(pair => Int(pair.parse_digits(16) else panic("not a color")))
-}
-
-fn brightness(color: Str) -> Int { channels(color).sum() / 3 }
-
-// Says what a reader couldn't make out in either font, and why.
-pub fn Page.blemishes(self) -> List<Text> {
-  var found = @spoiled_marks() + @in_dejavu().spoiled_marks().map(each => "in DejaVu, {each}")
-  if not @fits_paper { found.push("the page may run onto a second sheet") }
-  found
-}
-
-// A printer can't reach the very edge of its paper.
-const unprintable = 16.0
-
-fn Page.spoiled_marks(self) -> List<Text> {
-  printable = Frame { x: unprintable, y: unprintable }.area(
-    0.0,
-    0.0,
-    @area.width() - 2.0 * unprintable,
-    @area.height() - 2.0 * unprintable,
-  )
-  var found = List<Text>()
-  for at, mark in @marks {
-    if not @area.holds(mark.area) { found.push("{mark.shape} is off the page") }
-    if not mark.is_ink() { continue }
-    if not printable.holds(mark.area) { found.push("{mark.shape} is too near the edge") }
-    if mark.area.height() < 6.0 { found.push("{mark.shape} is too small") }
-    for later in @marks[at + 1..] {
-      if later.area.overlaps(mark.area) and later.shape is not :trim {
-        found.push("{mark.shape} is under {later.shape}")
-      }
-    }
-
-    under = @marks[..at].last_where(
-      each => each.area.overlaps(mark.area) and each.shape is :panel | :disc
-    ) else panic("there's no paper")
-    if not under.area.holds(mark.area) { found.push("{mark.shape} crosses an edge") }
-    if (brightness(under.color) - brightness(mark.color)).abs() < 80 {
-      found.push("{mark.shape} is too faint")
-    }
-  }
-
-  found
 }

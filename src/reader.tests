@@ -1,7 +1,8 @@
 // Reads a sheet as a club member would, by what's painted and where it is.
 import ./cards { Card, Suit }
+import ./fonts { Font }
 import ./helpers { card_of }
-import ./page { Area, Mark, Page, Shape, channels }
+import ./page { Area, Mark, Page, Shape, channels, page_of }
 
 // `is_raised` and `is_tinted` are the ways in which a card can stand out from its hand.
 pub data DrawnCard { card: Card, is_raised: Bool, is_tinted: Bool }
@@ -168,20 +169,25 @@ fn legend_marks(drawn: Page) -> List<Mark> {
 
 fn is_sample(mark: Mark) -> Bool { (mark.words() else "!") == "!" }
 
-// In either font, each entry has to be clear of the one before it by the height of that one's
-// words.
-pub fn legend_on(drawn: Page) -> List<(Shape, Text)> {
-  for marks in [legend_marks(drawn), legend_marks(drawn.in_dejavu())] {
-    for sample in marks.filter(is_sample) {
-      for words in marks.filter(mark => not is_sample(mark) and is_level_with(mark, sample.area)) {
-        if words.area.left < sample.area.left < words.area.right + words.area.height() {
-          panic("the legend's entries run together")
-        }
+// Each entry has to be clear of the one before it by the height of that one's words.
+fn legend_on(drawn: Page) -> List<(Shape, Text)> {
+  marks = legend_marks(drawn)
+  for sample in marks.filter(is_sample) {
+    for words in marks.filter(mark => not is_sample(mark) and is_level_with(mark, sample.area)) {
+      if words.area.left < sample.area.left < words.area.right + words.area.height() {
+        panic("the legend's entries run together")
       }
     }
   }
 
-  legend_marks(drawn).filter(is_sample).map(mark => (mark.shape, words_beside(drawn, mark.area)))
+  marks.filter(is_sample).map(mark => (mark.shape, words_beside(drawn, mark.area)))
+}
+
+// Each sample in a picture's legend, with its words. It has to read the same in every font.
+pub fn legend_in(svg: Str) -> List<(Shape, Text)> {
+  legends = Font.all.map(font => legend_on(page_of(svg, font)))
+  if legends.any(legend => legend != legends[0]) { panic("the legend depends on the font") }
+  legends[0]
 }
 
 fn meaning_of_shade(drawn: Page, color: Str) -> Text {

@@ -1,3 +1,4 @@
+import ./blemishes { blemishes_in }
 import ./cards { Card, Seat, Suit }
 import ./helpers {
   deal_of, longest_problem, problem_with_long_heading, problem_with_long_key, random_deal,
@@ -8,7 +9,7 @@ import ./lines { Line }
 import ./model
 import ./page { Area, Page, page_of }
 import ./reader {
-  DrawnCard, DrawnHand, DrawnPlay, Side, captions_on, grids_on, legend_on, table_on,
+  DrawnCard, DrawnHand, DrawnPlay, Side, captions_on, grids_on, legend_in, table_on,
 }
 
 // The names of the cards that are drawn for a seat.
@@ -54,46 +55,41 @@ test "the problem sheet is A4, and all of it can be read" (
   size: HandSize,
   trump: Suit?,
 ) {
-  drawn = page_of(problem_sheet(Int.max_value(), random_deal(seed, size, trump), size - 1))
-  expect drawn.blemishes() == []
+  svg = problem_sheet(Int.max_value(), random_deal(seed, size, trump), size - 1)
+  expect blemishes_in(svg) == []
+
+  drawn = page_of(svg)
   expect (297.0 * drawn.area.width() / drawn.area.height()).round() == 210.0
 }
 
 test "a short solution is A4, and all of it can be read" (seed: u32, trump: Suit?) {
-  drawn = page_of(solution_sheet(Int.max_value(), random_problem(seed, 4, trump)))
-  expect drawn.blemishes() == []
+  svg = solution_sheet(Int.max_value(), random_problem(seed, 4, trump))
+  expect blemishes_in(svg) == []
+
+  drawn = page_of(svg)
   expect (297.0 * drawn.area.width() / drawn.area.height()).round() == 210.0
 }
 
 test "a long solution gets a longer page, and loses nothing" {
-  drawn = page_of(solution_sheet(5, longest_problem()))
-  expect drawn.blemishes() == []
+  svg = solution_sheet(5, longest_problem())
+  expect blemishes_in(svg) == []
+
+  drawn = page_of(svg)
   expect drawn.area.height() > drawn.area.width() * 297.0 / 210.0
 }
 
 test "a long run of equals fits, as the answer or as a wrong lead" {
   posed = if each(true, false) { problem_with_long_key() } else { problem_with_long_heading() }
-  drawn = page_of(solution_sheet(1, posed))
+  svg = solution_sheet(1, posed)
+  expect blemishes_in(svg) == []
+
+  drawn = page_of(svg)
   expect drawn.marks.any(mark => (mark.words() else "").contains("♠8, ♠7, ♠6, ♠5, ♠4, ♠3 or ♠2"))
-  expect drawn.blemishes() == []
 }
 
 test "a solution of any size can be read" (seed: u32, size: HandSize, trump: Suit?) {
   set_time_limit(120s)
-  expect page_of(solution_sheet(1, random_problem(seed, size, trump))).blemishes() == []
-}
-
-test "a mark that can't be read is noticed" {
-  svg = problem_sheet(1, random_deal(1, 4, none), 3)
-  (from, to, blemish) = each(
-    (`y="1146"`, `y="1190"`, "is off the page"),
-    (`y="1146"`, `y="1184"`, "is too near the edge"),
-    (`y="1146"`, `y="1125"`, "is under"),
-    (`y="922"`, `y="870"`, "crosses an edge"),
-    (`font-size="16"`, `font-size="5"`, "is too small"),
-    (`fill="#fff"`, `fill="#222"`, "is too faint"),
-  )
-  expect page_of(svg.replace(from, to)).blemishes().any(found => found.contains(blemish))
+  expect blemishes_in(solution_sheet(1, random_problem(seed, size, trump))) == []
 }
 
 // Play goes clockwise from South, who sits at the bottom.
@@ -166,9 +162,10 @@ test "a hint goes between the question and the small print, and changes nothing 
   suit: Suit,
 ) {
   start = random_deal(seed, size, trump)
-  hinted = page_of(problem_sheet(12, start, 3, suit))
-  expect hinted.blemishes() == []
+  svg = problem_sheet(12, start, 3, suit)
+  expect blemishes_in(svg) == []
 
+  hinted = page_of(svg)
   at = hinted.marks.find_where(
     mark => mark.words() == "Hint: don't lead a {suit.name.trim_suffix("s")}."
   ) else panic("there's no hint")
@@ -233,8 +230,8 @@ test "so does each grid of the longest solution, in which some plays are marked"
 test "the longest heading stays above its own grid" { check_grids(problem_with_long_heading()) }
 
 test "the solution sheet gives the answer, the reasons, the task and the legend" {
-  drawn = page_of(solution_sheet(5, longest_problem()))
-  captions = captions_on(drawn)
+  svg = solution_sheet(5, longest_problem())
+  captions = captions_on(page_of(svg))
   expect captions[..4] == [
     "Win the Last Tricks, No. 5: the solution",
     "Lead the ♥3!",
@@ -245,7 +242,7 @@ test "the solution sheet gives the answer, the reasons, the task and the legend"
     "There are no trumps. South leads. North and South must win 5 of the 8 tricks against any defense."
   )
   expect captions.has("The defense to each wrong lead")
-  expect legend_on(drawn) == [
+  expect legend_in(svg) == [
     (:arrow, "led"),
     (:panel, "won by North or South"),
     (:panel, "won by East or West"),

@@ -1,8 +1,9 @@
+import ./blemishes { blemishes_in }
 import ./cards { Seat, Suit }
 import ./helpers { deal_of, longest_problem, problem_with_long_key, random_problem }
 import ./page { Page, page_of }
 import ./printout
-import ./reader { DrawnGrid, captions_on, grid_sizes_on, grids_on, legend_on, table_on }
+import ./reader { DrawnGrid, captions_on, grid_sizes_on, grids_on, legend_in, table_on }
 import ./variations { variations_of }
 
 // Writes a grid out as the text would have it. The arrow says who led, and the shading who won.
@@ -53,8 +54,10 @@ fn section_on(drawn: [Page]) -> Text {
 }
 
 // What every page has, whichever defenses are on it.
-fn check_page(drawn: Page, posed: Problem, count: Str) {
-  expect drawn.blemishes() == []
+fn check_page(svg: Str, posed: Problem, count: Str) {
+  expect blemishes_in(svg) == []
+
+  drawn = page_of(svg)
   expect (drawn.area.width(), drawn.area.height()) == (840.0, 1188.0)
 
   captions = captions_on(drawn)
@@ -66,7 +69,7 @@ fn check_page(drawn: Page, posed: Problem, count: Str) {
   expect shown.hands.map(hand => hand.cards.map(each => (each.card, each.is_raised)))
     == Seat.all.map(seat => posed.start.hand(seat).list().map(card => (card, posed.key.has(card))))
 
-  expect legend_on(drawn) == [
+  expect legend_in(svg) == [
     (:arrow, "led"),
     (:panel, "won by North or South"),
     (:panel, "won by East or West"),
@@ -80,9 +83,10 @@ fn check_page(drawn: Page, posed: Problem, count: Str) {
 
 // Returns the number of pages.
 fn check_pages(posed: Problem, found: Variations) -> Int {
-  drawn = pages(Int.max_value(), posed, found).map(svg => page_of(svg))
-  for at, each in drawn { check_page(each, posed, "page {at + 1} of {drawn.size}") }
+  svgs = pages(Int.max_value(), posed, found)
+  for at, svg in svgs { check_page(svg, posed, "page {at + 1} of {svgs.size}") }
 
+  drawn = svgs.map(svg => page_of(svg))
   (before, some(note)) = printout.solution_text(posed).cut_text("\n! marks") else panic("no note")
   expect printout.solution_text(posed, found) == "{before}\n{section_on(drawn)}\n! marks{note}"
 

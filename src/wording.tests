@@ -1,9 +1,8 @@
 import ./cards { Seat, Suit }
 import ./helpers { card_of, cards_named, deal_of, random_problem }
 import ./model { Table }
-import ./page { page_of }
 import ./printout
-import ./reader { legend_on }
+import ./reader { legend_in }
 import ./sheets
 import ./variation_pages
 import ./variations { variations_of }
@@ -221,6 +220,6 @@ test "every legend says of a \"!\" what the model finds true of each one" (
   meaning = "a play that isn't obvious, where any other would cost its side a trick"
   expect printout.solution_text(posed, found).ends_with("\n! marks {meaning}.\n")
   for svg in [sheets.solution_sheet(1, posed)] + variation_pages.pages(1, posed, found) {
-    expect legend_on(page_of(svg)).has((:words("!"), meaning))
+    expect legend_in(svg).has((:words("!"), meaning))
   }
 }
