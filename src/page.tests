@@ -1,5 +1,5 @@
-// Works out what an SVG file paints, and where. It ignores the hidden labels, shares nothing with
-// the drawing code, and panics at any markup whose effect it doesn't know.
+// Works out what an SVG file paints, and where. It shares nothing with the drawing code, and panics
+// at any markup whose effect it doesn't know. A Page leaves out the hidden labels.
 import html { Tag }
 import ./cards { Suit }
 import ./fonts { Font }
@@ -190,4 +190,16 @@ pub fn channels(color: Str) -> List<Int> {
   }
 
   pairs.map(pair => Int(pair.parse_digits(16) else panic("not a color")))
+}
+
+// The labels that a screen reader would give, under the class of the group that they follow.
+pub fn hidden_labels(svg: Str) -> List<(Text, List<Text>)> {
+  var groups = List<(Text, List<Text>)>()
+  for token in html.tokens(svg) {
+    :start(tag) = token else continue
+    if tag.get("class") is some(class) { groups.push((class, [])) }
+    if tag.get("aria-label") is some(label) { groups[groups.size - 1].1.push(label) }
+  }
+
+  groups
 }

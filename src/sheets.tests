@@ -1,5 +1,5 @@
 import ./blemishes { blemishes_in }
-import ./cards { Card, Seat, Suit }
+import ./cards { Seat, Suit }
 import ./helpers {
   deal_of, longest_problem, problem_with_long_heading, problem_with_long_key, random_deal,
   random_problem,
@@ -7,48 +7,9 @@ import ./helpers {
 import ./maker { HandSize }
 import ./lines { Line }
 import ./model
-import ./page { Area, Page, page_of }
-import ./reader {
-  DrawnCard, DrawnHand, DrawnPlay, Side, captions_on, grids_on, legend_in, table_on,
-}
-
-// The names of the cards that are drawn for a seat.
-fn drawn_hand(svg: Str, seat: Seat) -> List<Text> {
-  from_seat = svg.cut_text("<g class=\"{seat.name}\">").1 else panic("the seat isn't drawn")
-  labels_in(from_seat.cut_text("<g class=").0)
-}
-
-fn labels_in(svg: Str) -> List<Text> {
-  svg.split_text("aria-label=\"").list()[1..].map(piece => "{piece.cut('"').0}")
-}
-
-test "the problem sheet shows the deal, and singles out no card" (
-  seed: u32,
-  size: HandSize,
-  trump: Suit?,
-) {
-  start = random_deal(seed, size, trump)
-  svg = problem_sheet(12, start, 3)
-  for seat in Seat.all {
-    expect drawn_hand(svg, seat) == start.hand(seat).list().map(card => card.text())
-  }
-
-  expect svg.count("fill=\"#fff\"") == 4 * size
-  expect svg.contains("No. 12<") and svg.contains("must win 3 of the {size} tricks")
-  expect svg.contains(if trump is some(suit) { suit.title } else { "no trumps" })
-}
-
-test "the solution sheet raises the key, and shows every card of every line" {
-  posed = maker.make(each(1..4), 4, :clubs)
-  svg = solution_sheet(12, posed)
-  expect svg.count("fill=\"#ffe9a8\"") == posed.key.count()
-
-  grids = svg.split_text("<g class=\"line\">").list()[1..]
-  expect grids.size == 1 + posed.refutations.size
-  for at, line in [posed.main_line] + posed.refutations {
-    expect labels_in(grids[at]) == line.plays.map(each => "{each.seat().title} {each.card}")
-  }
-}
+import ./page { Area, Page, hidden_labels, page_of }
+import ./picture_checks { check_legend, check_table }
+import ./reader { DrawnPlay, captions_on, grids_on }
 
 test "the problem sheet is A4, and all of it can be read" (
   seed: u32,
@@ -92,28 +53,6 @@ test "a solution of any size can be read" (seed: u32, size: HandSize, trump: Sui
   expect blemishes_in(solution_sheet(1, random_problem(seed, size, trump))) == []
 }
 
-// Play goes clockwise from South, who sits at the bottom.
-table seat_at(side: Side) -> (Seat, Str) {
-  :bottom => (:south, "South leads")
-  :left   => (:west, "West")
-  :top    => (:north, "North")
-  :right  => (:east, "East")
-}
-
-// The table has to show this deal, with only the `key` standing out.
-fn check_table(drawn: Page, start: Position, key: Cards) {
-  shown = table_on(drawn)
-  expect shown.trump == start.trump
-  expect shown.marker_words == if start.trump is none { "NO trumps" } else { "trumps" }
-  expect shown.hands == Side.all.map(side => {
-    (seat, name) = seat_at(side)
-    cards = start.hand(seat)
-      .list()
-      .map(card => DrawnCard { card, is_raised: key.has(card), is_tinted: key.has(card) })
-    DrawnHand { name, side, cards }
-  })
-}
-
 test "the problem's table is drawn as it was dealt" (seed: u32, size: HandSize, trump: Suit?) {
   start = random_deal(seed, size, trump)
   check_table(page_of(problem_sheet(12, start, 3)), start, Cards.empty())
@@ -139,19 +78,23 @@ test "all of a key's equals are raised" {
   check_table(page_of(solution_sheet(12, posed)), posed.start, posed.key)
 }
 
-test "the problem sheet sets the task, and says nothing else" (seed: u32) {
-  drawn = page_of(problem_sheet(12, random_deal(seed, 5, :diamonds), 4))
+test "the problem sheet sets the task, and says nothing else" (
+  seed: u32,
+  size: HandSize,
+  trump: Suit?,
+) {
+  drawn = page_of(problem_sheet(12, random_deal(seed, size, trump), 3))
   expect drawn.title == "Win the Last Tricks, No. 12"
   expect captions_on(drawn) == [
     "Win the Last Tricks",
     "Problem No. 12",
-    "Diamonds are trumps.",
-    "South leads. North and South must win 4 of the 5 tricks against any defense.",
+    if trump is some(suit) { "{suit.title} are trumps." } else { "There are no trumps." },
+    "South leads. North and South must win 3 of the {size} tricks against any defense.",
     "Only one lead succeeds. Which?",
     "Play goes clockwise, and everyone sees all the cards. Follow suit if you can.",
     "The highest trump wins, or else the highest card of the suit led. The winner leads next.",
     "Neighboring cards in one hand, such as a king and queen, count as one lead.",
-    "Made with --number 12 --cards 5 --trumps diamonds",
+    "Made with --number 12 --cards {size} --trumps {trump?.name else "notrump"}",
   ]
 }
 
@@ -242,10 +185,26 @@ test "the solution sheet gives the answer, the reasons, the task and the legend"
     "There are no trumps. South leads. North and South must win 5 of the 8 tricks against any defense."
   )
   expect captions.has("The defense to each wrong lead")
-  expect legend_in(svg) == [
-    (:arrow, "led"),
-    (:panel, "won by North or South"),
-    (:panel, "won by East or West"),
-    (:words("!"), "a play that isn't obvious, where any other would cost its side a trick"),
-  ]
+  check_legend(svg)
+}
+
+fn labels_of_hands(start: Position) -> List<(Text, List<Text>)> {
+  Seat.all.map(seat => ("{seat.name}", start.hand(seat).list().map(card => "{card}")))
+}
+
+test "the problem's hidden labels name each hand's cards" (
+  seed: u32,
+  size: HandSize,
+  trump: Suit?,
+) {
+  start = random_deal(seed, size, trump)
+  expect hidden_labels(problem_sheet(12, start, 3)) == labels_of_hands(start)
+}
+
+test "the solution's also name every play of every line" {
+  posed = maker.make(each(1..4), 4, :clubs)
+  labels_of_lines: List<(Text, List<Text>)> = ([posed.main_line] + posed.refutations).map(
+    line => ("line", line.plays.map(each => "{each.seat().title} {each.card}"))
+  )
+  expect hidden_labels(solution_sheet(12, posed)) == labels_of_hands(posed.start) + labels_of_lines
 }

@@ -1,9 +1,10 @@
 import ./blemishes { blemishes_in }
-import ./cards { Seat, Suit }
+import ./cards { Suit }
 import ./helpers { deal_of, longest_problem, problem_with_long_key, random_problem }
 import ./page { Page, page_of }
+import ./picture_checks { check_legend, check_table }
 import ./printout
-import ./reader { DrawnGrid, captions_on, grid_sizes_on, grids_on, legend_in, table_on }
+import ./reader { DrawnGrid, captions_on, grid_sizes_on, grids_on }
 import ./variations { variations_of }
 
 // Writes a grid out as the text would have it. The arrow says who led, and the shading who won.
@@ -64,18 +65,8 @@ fn check_page(svg: Str, posed: Problem, count: Str) {
   expect captions[..2] == ["Win the Last Tricks, No. {Int.max_value()}: the variations", count]
   expect captions.join(" ").contains("{wording.answer(posed)} {wording.trumps(posed.start)} ")
 
-  shown = table_on(drawn)
-  expect shown.trump == posed.start.trump
-  expect shown.hands.map(hand => hand.cards.map(each => (each.card, each.is_raised)))
-    == Seat.all.map(seat => posed.start.hand(seat).list().map(card => (card, posed.key.has(card))))
-
-  expect legend_in(svg) == [
-    (:arrow, "led"),
-    (:panel, "won by North or South"),
-    (:panel, "won by East or West"),
-    (:trim, "the defender's changed card"),
-    (:words("!"), wording.find_legend),
-  ]
+  check_table(drawn, posed.start, posed.key)
+  check_legend(svg, has_frames: true)
 
   // That's the size of a wrong lead's grid, and of its heading.
   expect grid_sizes_on(drawn).all(size => size == (240, 15))
