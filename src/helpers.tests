@@ -1,6 +1,8 @@
-// Lets tests write cards as text.
+// Lets tests write cards as text, deal them at random, and replay a line on the model.
 import random
 import ./cards { Card, Cards, Suit }
+import ./lines { Line, Play }
+import ./model { Table }
 import ./play { Position }
 import ./problem { Problem }
 
@@ -68,6 +70,23 @@ pub fn random_problem(seed: Int, size: Int, trump: Suit?) -> Problem {
   loop {
     return problem.pose(random_deal(rng.below(1 << 32), size, trump)) catch _ { continue }
   }
+}
+
+// One of a line's plays, with the model's table before it and after it.
+pub data Step { play: Play, before: Table, after: Table }
+
+// The model has to accept each card from its player, and end the deal with the line's tricks.
+pub fn replay(start: Position, line: Line) -> List<Step> {
+  var table = model.table_of(start), steps = List<Step>()
+  for each in line.plays {
+    expect Int(each.seat()) == table.turn() and table.choices().has(each.card)
+    after = table.after(each.card)
+    steps.push(Step { play: each, before: table, after })
+    table = after
+  }
+
+  expect table.choices().is_empty() and table.won == line.tricks
+  steps
 }
 
 // What `--number 5 --cards 8` makes. Its seven refutations don't fit on a page of A4.

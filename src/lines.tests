@@ -1,6 +1,5 @@
 import ./cards { Suit }
-import ./helpers { card_of, deal_of, random_deal }
-import ./model
+import ./helpers { card_of, deal_of, random_deal, replay }
 
 fn line_after(start: Position, lead: Card) -> Line {
   var solver = Solver.new()
@@ -39,16 +38,5 @@ test "the model accepts every card of a line, and counts the same tricks" (
   trump: Suit?,
 ) {
   start = random_deal(seed, 4, trump)
-  for lead in start.hand(:south).list() {
-    line = line_after(start, lead)
-    var table = model.table_of(start)
-    for each in line.plays {
-      expect Int(each.seat()) == table.turn()
-      expect table.choices().has(each.card)
-      table = table.after(each.card)
-    }
-
-    expect table.choices().is_empty()
-    expect table.won == line.tricks
-  }
+  for lead in start.hand(:south).list() { expect replay(start, line_after(start, lead)).size == 16 }
 }

@@ -5,6 +5,8 @@ import ./play { Position }
 // Seats are numbered in the order of play, from South's 0.
 pub data Table { hands: List<List<Card>>, trump: Suit?, leader: Int, trick: List<Card>, won: Int }
 
+pub const seat_names = ["South", "West", "North", "East"]
+
 pub fn table_of(start: Position) -> Table {
   hands = Seat.all.map(seat => start.hand(seat).list())
   Table { hands, trump: start.trump, leader: 0, trick: [], won: 0 }

@@ -1,7 +1,7 @@
 import ./cards { Card, Seat }
-import ./helpers { cards_named, deal_of, longest_problem, random_deal, random_problem }
+import ./helpers { cards_named, deal_of, longest_problem, random_deal, random_problem, replay }
 import ./maker { HandSize }
-import ./model
+import ./model { seat_names }
 
 test "a throw-in, from the diagram to the last refutation" {
   posed = problem.pose(deal_of("SA SQ H2 / SK SJ HA / S3 S2 HT / S5 S4 H4"))
@@ -82,11 +82,11 @@ fn printed_hand(text: Str, name: Str) -> List<Card> {
 test "each hand is printed under its own name" (seed: u32, size: HandSize) {
   start = random_deal(seed, size, none)
   text = problem_text(1, start, 3)
-  expect ["South", "West", "North", "East"].map(name => printed_hand(text, name))
+  expect seat_names.map(name => printed_hand(text, name))
     == Seat.all.map(seat => start.hand(seat).list())
 }
 
-// Has the model play each line's printed cards, and say who plays them and who wins.
+// Reads each line's cards back. The model says who plays them and who wins.
 fn check_lines(posed: Problem) {
   paragraphs = solution_text(posed).split_text("\n\n").list()
   expect paragraphs.size == posed.refutations.size + 3
@@ -95,22 +95,20 @@ fn check_lines(posed: Problem) {
     expect rows[0]
       == if at == 0 { wording.main_line_heading(posed) } else { wording.refutation_heading(line) }
 
-    var table = model.table_of(posed.start), printed = List<(Card, Bool)>()
+    steps = replay(posed.start, line)
+    expect steps.size == 4 * rows[1..].size
     for number, row in rows[1..] {
       words = row.words().list()
+      trick = steps[4 * number..4 * number + 4]
       expect words.size == 11 and words[0] == "{number + 1}."
-      for place in [1, 3, 5, 7] {
-        card = cards_named(words[place + 1])[0]
-        expect words[place] == ["S", "W", "N", "E"][table.turn()] and table.choices().has(card)
-        printed.push((card, words[place + 1].ends_with("!")))
-        table = table.after(card)
+      for place, step in trick {
+        (initial, card) = (words[2 * place + 1], words[2 * place + 2])
+        expect initial == seat_names[step.before.turn()].first_bytes(1)
+        expect (cards_named(card)[0], card.ends_with("!")) == (step.play.card, step.play.is_find)
       }
 
-      expect row.ends_with(" {["South", "West", "North", "East"][table.turn()]} wins")
+      expect row.ends_with(" {seat_names[trick[3].after.turn()]} wins")
     }
-
-    expect printed == line.plays.map(each => (each.card, each.is_find))
-    expect table.won == line.tricks
   }
 }
 

@@ -2,11 +2,11 @@ import ./blemishes { blemishes_in }
 import ./cards { Seat, Suit }
 import ./helpers {
   deal_of, longest_problem, problem_with_long_heading, problem_with_long_key, random_deal,
-  random_problem,
+  random_problem, replay,
 }
 import ./maker { HandSize }
 import ./lines { Line }
-import ./model
+import ./model { seat_names }
 import ./page { Area, Page, hidden_labels, page_of }
 import ./picture_checks { check_legend, check_table }
 import ./reader { DrawnPlay, captions_on, grids_on }
@@ -130,16 +130,14 @@ fn area_of(drawn: Page, first_words: Str) -> Area {
 // The rows that should be drawn for a line. The model says who played each card, who led and who
 // won.
 fn expected_rows(start: Position, line: Line) -> List<List<DrawnPlay>> {
-  var table = model.table_of(start), rows = List<List<DrawnPlay>>()
-  for plays in line.plays.chunks(4) {
-    leader = table.turn()
-    for each in plays { table = table.after(each.card) }
-    winner = table.turn()
+  var rows = List<List<DrawnPlay>>()
+  for trick in replay(start, line).chunks(4) {
+    (leader, winner) = (trick[0].before.turn(), trick[3].after.turn())
     shade = if winner % 2 == 0 { "won by North or South" } else { "won by East or West" }
     rows.push(List.filled_by(4, seat => {
-      each = plays[(seat - leader + 4) % 4]
+      each = trick[(seat - leader + 4) % 4].play
       DrawnPlay {
-        column: ["South", "West", "North", "East"][seat],
+        column: seat_names[seat],
         card: each.card,
         has_arrow: seat == leader,
         shade: if seat == winner { shade } else { none },

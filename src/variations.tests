@@ -1,5 +1,5 @@
 import ./cards { Card, Suit }
-import ./helpers { deal_of, longest_problem, random_problem }
+import ./helpers { deal_of, longest_problem, random_problem, replay }
 import ./model
 
 fn summary(line: Line) -> Text { "{line.trial_at} {line.trial().card} {line.tricks}" }
@@ -24,13 +24,7 @@ fn check_defenses(posed: Problem) {
 
   for line in all {
     expect line.plays[..line.trial_at] == posed.main_line.plays[..line.trial_at]
-    var table = start
-    for card in cards_in(line) {
-      expect table.choices().has(card)
-      table = table.after(card)
-    }
-
-    expect table.choices().is_empty() and table.won == line.tricks and table.won >= posed.goal
+    expect replay(posed.start, line).last() is some(end) and end.after.won >= posed.goal
   }
 
   found = variations_of(posed)
@@ -48,8 +42,6 @@ test "so it does with eight cards" { check_defenses(longest_problem()) }
 test "an answer wins all that the model can after that defense" (seed: u32, trump: Suit?) {
   posed = random_problem(seed, 4, trump)
   for line in other_defenses(posed.main_line) {
-    var table = model.table_of(posed.start)
-    for card in cards_in(line)[..line.trial_at + 1] { table = table.after(card) }
-    expect line.tricks == table.best_result()
+    expect line.tricks == replay(posed.start, line)[line.trial_at].after.best_result()
   }
 }

@@ -1,6 +1,6 @@
 import ./cards { Seat, Suit }
-import ./helpers { card_of, cards_named, deal_of, random_problem }
-import ./model { Table }
+import ./helpers { card_of, cards_named, deal_of, random_problem, replay }
+import ./model { Table, seat_names }
 import ./printout
 import ./reader { legend_in }
 import ./sheets
@@ -60,8 +60,6 @@ test "each of South's cards is named once, with the result that the model gives 
   expect named.size == 3 and Set.of(named) == Set.of(table.choices())
 }
 
-const seat_names = ["South", "West", "North", "East"]
-
 // Every sentence about the first trick that the model finds to be true.
 fn truths_about_opening(posed: Problem) -> List<Text> {
   start = model.table_of(posed.start)
@@ -111,10 +109,10 @@ fn loss_of(table: Table, card: Card) -> Loss? {
 
 // The sentence that's due for each high card that North or South has to part with, in order.
 fn forced_losses(posed: Problem) -> List<(Loss, Text)> {
-  var table = model.table_of(posed.start), losses = List<(Loss, Text)>()
-  for each in posed.main_line.plays {
-    card = each.card
-    if each.is_find
+  var losses = List<(Loss, Text)>()
+  for step in replay(posed.start, posed.main_line) {
+    (table, card) = (step.before, step.play.card)
+    if step.play.is_find
         and table.turn() % 2 == 0
         and table.outranks_defenders(card)
         and loss_of(table, card) is some(loss) {
@@ -127,8 +125,6 @@ fn forced_losses(posed: Problem) -> List<(Loss, Text)> {
 
       losses.push((loss, "{seat_names[table.turn()]} has to {deed}."))
     }
-
-    table = table.after(card)
   }
 
   losses
@@ -210,10 +206,8 @@ test "every legend says of a \"!\" what the model finds true of each one" (
   posed = random_problem(seed, 4, trump)
   found = variations_of(posed)
   for line in [posed.main_line] + posed.refutations + found.different {
-    var table = model.table_of(posed.start)
-    for each in line.plays {
-      expect not each.is_find or others_cost_a_trick(table, each.card)
-      table = table.after(each.card)
+    for step in replay(posed.start, line) {
+      expect not step.play.is_find or others_cost_a_trick(step.before, step.play.card)
     }
   }
 
