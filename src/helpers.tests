@@ -88,30 +88,3 @@ pub fn replay(start: Position, line: Line) -> List<Step> {
   expect table.choices().is_empty() and table.won == line.tricks
   steps
 }
-
-// What `--number 5 --cards 8` makes. Its seven refutations don't fit on a page of A4.
-pub fn longest_problem() -> Problem {
-  problem.pose(
-    deal_of(
-      "SK S2 H3 DK DJ D3 C5 C2 / SQ S5 HQ H4 D5 D2 CA C3 / S4 HK HJ DA DQ CQ CJ C4 / SA SJ S3 HA H2 DT D4 CK"
-    )
-  )
-}
-
-// South's seven equal spades are the answer, which is the longest that there can be.
-pub fn problem_with_long_key() -> Problem {
-  problem.pose(
-    deal_of(
-      "S8 S7 S6 S5 S4 S3 S2 H2 / SK SJ D2 D3 D4 D5 D6 D7 / SA SQ C2 C3 C4 C5 C6 C7 / HA HK HQ HJ HT H9 H8 H7"
-    )
-  )
-}
-
-// Here they're the wrong lead, which makes the longest heading.
-pub fn problem_with_long_heading() -> Problem {
-  problem.pose(
-    deal_of(
-      "S8 S7 S6 S5 S4 S3 S2 H2 / SA SK SQ HK HJ D2 D3 D4 / HA HQ C2 C3 C4 C5 C6 C7 / DA DK DQ DJ DT D9 CA CK"
-    )
-  )
-}

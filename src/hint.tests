@@ -1,4 +1,5 @@
-import ./helpers { cards_of, problem_with_long_heading, problem_with_long_key, random_problem }
+import ./deals { problem_with_long_heading, problem_with_long_key }
+import ./helpers { cards_of, random_problem }
 import ./model
 
 fn crossed_off(hand: Str, key: Str) -> Suit? { suit_to_cross_off(cards_of(hand), cards_of(key)) }

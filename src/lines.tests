@@ -1,4 +1,5 @@
 import ./cards { Suit }
+import ./deals { unblocking }
 import ./helpers { card_of, deal_of, random_deal, replay }
 
 fn line_after(start: Position, lead: Card) -> Line {
@@ -13,14 +14,14 @@ test "a card that instinct would miss is a find" {
   expect not line.plays.any(each => each.is_find)
 
   // North has to throw the king under the ace.
-  unblocked = line_after(deal_of("SA SQ SJ / D2 D3 D4 / SK S2 H3 / HA HK C2"), card_of("SA"))
+  unblocked = line_after(unblocking(), card_of("SA"))
   expect unblocked.tricks == 3
   expect unblocked.plays.filter(each => each.is_find).map(each => each.card) == [card_of("SK")]
 }
 
 test "a branch keeps the earlier plays with their marks, and doesn't mark its own card" {
   var solver = Solver.new()
-  line = line_after(deal_of("SA SQ SJ / D2 D3 D4 / SK S2 H3 / HA HK C2"), card_of("SA"))
+  line = line_after(unblocking(), card_of("SA"))
   branch = line.branch(edit solver, 3, card_of("HA"))
   expect branch.plays[..4].map(each => (each.card, each.is_find))
     == [("SA", false), ("D2", false), ("SK", true), ("HA", false)].map(

@@ -1,10 +1,11 @@
 import ./cards { Card, Seat }
-import ./helpers { cards_named, deal_of, longest_problem, random_deal, random_problem, replay }
+import ./deals { finesse, longest_problem, throw_in }
+import ./helpers { cards_named, random_deal, random_problem, replay }
 import ./maker { HandSize }
 import ./model { seat_names }
 
 test "a throw-in, from the diagram to the last refutation" {
-  posed = problem.pose(deal_of("SA SQ H2 / SK SJ HA / S3 S2 HT / S5 S4 H4"))
+  posed = problem.pose(throw_in())
   expect problem_text(7, posed.start, posed.goal) == """
     Win the Last Tricks, No. 7
     Made with --number 7 --cards 3 --trumps notrump
@@ -62,7 +63,7 @@ test "a hint is a line of its own after the question, and names even trumps" {
 }
 
 test "equals are named together" {
-  posed = problem.pose(deal_of("S3 S2 H3 H2 / SK S4 D3 D2 / SA SQ D5 D4 / HA HK DA DK"))
+  posed = problem.pose(finesse())
   expect solution_text(posed).starts_with("Solution: Lead the ♠3 or ♠2!\n")
   expect solution_text(posed).contains("\n♥3 or ♥2? No tricks\n")
 }

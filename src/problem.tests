@@ -1,17 +1,16 @@
 import ./cards { Suit }
+import ./deals { finesse, throw_in }
 import ./helpers { cards_of, deal_of, random_deal }
 import ./model
 
 test "a throw-in is a problem" {
-  // West has to win the heart, and lead into the ace and queen.
-  problem = pose(deal_of("SA SQ H2 / SK SJ HA / S3 S2 H3 / S5 S4 H4"))
+  problem = pose(throw_in())
   expect (problem.goal, problem.key) == (2, cards_of("H2"))
   expect problem.refutations.map(line => "{line.opening().card} {line.tricks}") == ["♠Q 1", "♠A 1"]
 }
 
 test "equals are one lead, whether right or wrong" {
-  // After a heart, East cashes the rest.
-  problem = pose(deal_of("S3 S2 H3 H2 / SK S4 D3 D2 / SA SQ D5 D4 / HA HK DA DK"))
+  problem = pose(finesse())
   expect (problem.goal, problem.key) == (2, cards_of("S3 S2"))
   expect problem.refutations.size == 1
 }

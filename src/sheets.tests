@@ -1,9 +1,7 @@
 import ./blemishes { blemishes_in }
 import ./cards { Seat, Suit }
-import ./helpers {
-  deal_of, longest_problem, problem_with_long_heading, problem_with_long_key, random_deal,
-  random_problem, replay,
-}
+import ./deals { longest_problem, problem_with_long_heading, problem_with_long_key }
+import ./helpers { deal_of, random_deal, random_problem, replay }
 import ./maker { HandSize }
 import ./lines { Line }
 import ./model { seat_names }

@@ -1,6 +1,7 @@
 import ./blemishes { blemishes_in }
 import ./cards { Suit }
-import ./helpers { deal_of, longest_problem, problem_with_long_key, random_problem }
+import ./deals { longest_problem, problem_with_long_key }
+import ./helpers { deal_of, random_problem }
 import ./page { Page, page_of }
 import ./picture_checks { check_legend, check_table }
 import ./printout

@@ -1,5 +1,6 @@
 import ./cards { Card, Suit }
-import ./helpers { deal_of, longest_problem, random_problem, replay }
+import ./deals { longest_problem }
+import ./helpers { deal_of, random_problem, replay }
 import ./model
 
 fn summary(line: Line) -> Text { "{line.trial_at} {line.trial().card} {line.tricks}" }
