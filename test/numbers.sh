@@ -16,15 +16,22 @@ check() {
   fi
 }
 
-check 2037257983 '' 4
-check 561165778 '' 108
-check 1503013645 '' 114
-check 3246751267 '' 146
-check 4043624226 '' 177
-check 2954225418 '' 458
-check 2323162919 '' 463
-check 947629508 '--cards 4' 59
+# Runs of numbers, with several sizes and trumps.
 check 2825700191 '' $(seq 1 20)
 check 3892995715 '--cards 4' $(seq 1 50)
 check 1329410742 '--cards 4 --trumps hearts' $(seq 1 50)
 check 498245776 '--cards 6' $(seq 1 3)
+
+# The explanation and the score for surprise come from the same twists, so mending a sentence could
+# give a number a new deal. These numbers have the twists that are hardest to tell apart, and
+# src/main.tests pins their sentences. First, a high card falls under an opponent's higher one.
+check 2037257983 '' 4
+check 1503013645 '' 114
+check 3246751267 '' 146
+check 2323162919 '' 463
+check 947629508 '--cards 4' 59
+
+# In these, a top winner is thrown away: under partner's card, as a discard, and after a ruff.
+check 561165778 '' 108
+check 2954225418 '' 458
+check 4043624226 '' 177
