@@ -1,47 +1,63 @@
 # Win the Last Tricks
 
-Makes a weekly problem for a card club's notice board: an ending with all four hands showing, in
-which only one lead wins the required tricks against the best defense. It deals a small ending,
-solves it, and swaps cards until the winning lead is surprising.
+This program makes a weekly problem for a card club's notice board. A problem is the last few tricks
+of a deal, with all four hands showing. South leads and plays with North, and only one lead wins the
+promised tricks against the best defense. The program deals a small ending, solves it, and swaps
+cards until that lead is surprising. It prints the problem and its solution, and can save each as a
+picture to pin up.
 
-## Running it
+## Making a week's problem
 
-    stet build                              # writes tmp/main
-    tmp/main                                # prints a new problem, and its solution
-    tmp/main --number 1 --out board         # also saves board/problem-1.svg and board/solution-1.svg
-    tmp/main --number 2 --cards 6 --trumps notrump
-    tmp/main --number 1 --hint              # adds "Hint: don't lead a club."
-    tmp/main --number 1 --variations        # also answers the other defenses to the winning lead
+Build the program once, and then ask it for a problem by number:
 
-Pin up the problem this week, and the solution next week. The solution has the diagram, the main
-line and a defense to each wrong lead. One number gives different problems with different options, so
-the text and every picture say what to type to get theirs again:
+    stet build
+    tmp/main --number 48 --out board
 
-    Made with --number 8 --cards 6 --trumps notrump
+It prints the problem, and then the solution:
 
-`--hint` helps newer members by crossing off South's longest suit that the winning lead isn't in. The
-hint comes under the question, in the text and in the problem's picture. There's none if South has
-only one suit, or if it would leave only the winning lead, as in No. 428. The run still
-succeeds, and says on standard error that no hint fits.
+    Win the Last Tricks, No. 48
+    Made with --number 48 --cards 5 --trumps diamonds
 
-`--variations` answers every other card that West or East could play in the main line, good or bad.
-Only the main line branches: after the changed card, a variation shows just one of the best defenses.
-A defense that changes none of North's or South's cards, and no trick's winner, gets just a row in a
-closing list. With `--out`, the answers are also saved as variations-1-1.svg, variations-1-2.svg and
-so on, on as many pages of A4 as they need. Saving a number replaces all of its pictures, so a save
-without `--variations` removes its pages.
+                  North
+                  ♠ A 3
+                  ♥ -
+                  ♦ A
+                  ♣ 3 2
+    West                        East
+    ♠ K                         ♠ Q J
+    ♥ A Q 3 2                   ♥ -
+    ♦ -                         ♦ -
+    ♣ -                         ♣ A K 4
+                  South
+                  ♠ 2
+                  ♥ K 4
+                  ♦ 2
+                  ♣ Q
 
-| Option | What it sets | Default |
-|-|-|-|
-| `-n`, `--number` | which problem to make. The same number and options give the same problem | one at random |
-| `-c`, `--cards` | the cards in each hand, from 4 to 8 | 5 |
-| `-t`, `--trumps` | `spades`, `hearts`, `diamonds`, `clubs` or `notrump` | chosen by the number |
-| `--hint` | whether to cross off a suit | there's no hint |
-| `--variations` | whether to answer the other defenses | they're left out |
-| `-o`, `--out` | a folder to save the pictures in | nothing is saved |
+    Diamonds are trumps.
+    South leads. North and South must win 4 of the 5 tricks against any defense.
+    Only one lead succeeds. Which?
 
-Five cards usually take under a second. Eight usually take several seconds, and now and then over a
-minute. It exits with 2 for a wrong option, and with 1 if it can't save the pictures or print.
+    Solution: Lead the ♠2!
+    North holds back the ♠A.
+    West is handed the lead before South has cashed a winner.
+
+    Main line: 4 tricks
+      1. S ♠2     W ♠K     N ♠3!    E ♠J     West wins
+      2. W ♥2     N ♣2!    E ♣4     S ♥4     South wins
+      3. S ♥K!    W ♥3     N ♣3     E ♠Q     South wins
+      4. S ♦2     W ♥Q     N ♦A     E ♣K     North wins
+      5. N ♠A     E ♣A     S ♣Q     W ♥A     North wins
+
+The solution goes on to show how each wrong lead is beaten. A "!" marks a play that isn't obvious,
+where any other would cost its side a trick.
+
+The run also saves two pictures. Pin up board/problem-48.svg this week, and board/solution-48.svg
+next week. For a new problem, choose another number, or leave the number out to get one at random.
+
+One number gives different problems with different cards or trumps, so the text and every picture
+have a "Made with" line, which says what to type to get theirs again. Saving a number again replaces
+all of its pictures, even if the other options differ.
 
 ## Printing
 
@@ -52,103 +68,69 @@ solution is smaller. Other viewers may need "fit to page".
 The pictures ask for Times New Roman or Liberation Serif, and leave room for DejaVu Serif, which often
 stands in for them. Wider fonts than that aren't allowed for, and their words may run together.
 
+## Options
+
+| Option | What it sets | Default |
+|-|-|-|
+| `-n`, `--number` | which problem to make | one at random |
+| `-c`, `--cards` | the cards in each hand, from 4 to 8 | 5 |
+| `-t`, `--trumps` | `spades`, `hearts`, `diamonds`, `clubs` or `notrump` | chosen by the number |
+| `--hint` | whether to cross off a suit | there's no hint |
+| `--variations` | whether to answer the other defenses | they're left out |
+| `-o`, `--out` | a folder to save the pictures in | nothing is saved |
+
+`--hint` helps newer members with a line such as "Hint: don't lead a club." It crosses off South's
+longest suit that the winning lead isn't in. No hint fits if South has only one suit, or if it would
+leave only the winning lead, as in No. 428. The run then says so, and still succeeds.
+
+`--variations` answers every other card that West or East could play in the main line, good or bad.
+A defense gets just a row in a closing list if North and South play the same card to every trick as
+before, and the same player wins it. With `--out`, the answers are also saved on as many pages of A4
+as they need, as variations-48-1.svg, variations-48-2.svg and so on. Saving that number again without
+`--variations` removes them.
+
+Five cards usually take under a second. Eight usually take several seconds, and now and then over a
+minute, since the search has no time limit. The program exits with 2 for a wrong option, and with 1
+if it can't save the pictures or print.
+
 ## What's proved
 
-These rules hold for every problem that it makes. The proofs start after the options are read, and
-stop before the problem is put into words or drawn. In the rules:
-- The *goal* is the number of tricks that the problem promises North and South.
-- A player's cards of one suit are *equivalent* if no card between them is in another hand or is
-  winning the trick. They count as one card, and it's proved that they lead to the same result.
-- A *top winner* is a card that no card in an opponent's hand outranks in its suit. It may still be
-  ruffed.
-- The *obvious* card is the program's guess at what a player would try first (src/instinct.stet).
+These rules are proved for every problem. The proofs start after the options are read, and stop
+before the problem is put into words or drawn. A player's cards of one suit count as one if no card
+between them is in another hand, even partner's, or is winning the trick. A *top winner* is a card
+that neither opponent can outrank in its suit, though it may be ruffed. The *obvious* card is the
+program's guess at what a player would try first.
 
-**The problem**
-- It has the number of cards and the trumps that were asked for.
-- North and South can make the goal against any defense, and can't be sure of one more trick. The goal
-  is more than half of the tricks.
-- The solution's lead makes the goal, and no other lead does. It isn't the obvious lead.
-- The goal can't be forced by taking one trick after another with top winners.
-- The winning lead isn't a top winner. West also has a reply to it after which North can't make the
-  goal by following suit or ruffing with a top winner on that trick. The main line may show another
-  reply, as in No. 502.
+- The problem has the cards and trumps that were asked for. It promises the most tricks that North
+  and South can be sure of, which is more than half of them.
+- Exactly one lead wins those tricks. It isn't the obvious lead or a top winner, and just playing top
+  winners doesn't solve the problem.
+- Every line of play follows the rules, and gives each trick to its real winner. The main line wins
+  the promised tricks, and every wrong lead has a line that wins fewer.
+- After the card that a line tries out, both sides play as well as they can, and a card gets a "!"
+  exactly when it isn't the obvious one and any other would cost a trick.
+- Each unusual play that the solution points out really happens in the main line.
+- The variations answer every other defense exactly once, and win at least the promised tricks.
+- The hint is the one described above. It never crosses off the winning lead, and always leaves a
+  wrong one.
 
-**The lines of play**
-- Every play is a card that the player holds, and follows suit when it can. The highest trump wins,
-  or else the highest card of the suit led, and its player leads next.
-- Each trick has its four plays in order and names its real winner. North's and South's tricks add up
-  to the line's result.
-- The main line starts with the winning lead, the lowest if it has equivalents, and wins exactly the
-  goal. Every wrong lead has a line that wins fewer tricks.
-- After the opening lead of those lines, both sides play as well as they can. A card then gets a "!"
-  exactly when it isn't the obvious one, and any other would cost its side a trick.
-
-**The explanation**
-- Each unusual play that it names, such as holding back a winner or throwing one away, happens in the
-  main line.
-- When it says that a top winner is thrown away, no opponent is winning the trick with a higher card
-  of that suit.
-- When it says that a card is played under an opponent's, that opponent is winning the trick with the
-  card named, which is higher and of the same suit.
-
-**The variations**
-- Every other card that a defender could play in the main line is answered exactly once, and nothing
-  else is.
-- An answer copies the main line, with its "!"s, up to the changed card. That card is the lowest of
-  its equivalents, and has no "!".
-- After it, both sides play as well as they can, and "!"s follow the rule above. North and South make
-  at least the goal.
-- The answers with a line are in order of place in the main line, then suit, then rank. So are those
-  in the closing list.
-
-**The hint**
-- No lead in the suit that it crosses off makes the goal, and South still has a wrong lead in another
-  suit.
-- It names South's longest suit that the winning lead isn't in, or the first of ♠ ♥ ♦ ♣ in a tie.
-- It's left out only if there's no such suit, or if it would leave no wrong lead.
-
-## What's checked on every run
-
-- A problem has to reach the score for surprise before it's accepted.
-- The four hands are the same size, and no card is in two of them. A deal that broke this rule would
-  stop the program, and not be shown.
+Two more rules are checked on every run. A problem has to reach a score for surprise, and its hands
+have to be the same size, with no card in two of them.
 
 ## What's only tested
 
-- **The pictures.** The tests work out what each SVG paints and where (src/page.tests), and read it
-  as a club member would (src/reader.tests), without its hidden labels. They check:
-  - each hand's place, name, ranks and suits, and the trump marker;
-  - that the solution raises just the winning lead, and that the problem singles out no card and
-    says nothing but the task, the rules and any hint;
-  - that a hint lies between the question and the small print, and is between them in size;
-  - each grid's heading, columns, arrows, shading and "!"s, and the legend;
-  - that the pages of variations, read in order, give exactly the text's section, with the changed
-    card framed, and that each is A4 and has its number, the deal, the lead and the legend;
-  - that in Times and in DejaVu Serif, nothing is off the page, no word or suit is covered, tiny or
-    faint, and the legend's entries have clear space between them.
+- The text and the pictures are read back as a member would read them, and compared with a slow,
+  separate card player. The tests also look for words that are cut off, covered or faint.
+- Printing and both fonts are tried in Chromium. Those tests are skipped on a machine that lacks
+  Chromium or the fonts.
+- Saving is tried with simulated kills, power losses and disk errors, and with two runs at once.
+- Tests alone cover the options, the cards' ranks, which card is the obvious one, what counts as
+  surprising, which defenses make no difference, and that the search ends.
+- About 130 problems are pinned, so that a new version gives each number the deal that it had.
 
-  They use no browser. The widths of letters are estimates for Times and measurements for DejaVu
-  Serif, and the suits' shapes are compared with copies that were checked by eye. test/fonts.py also
-  looks for covered words in Chromium, in the pictures of four problems. It's skipped on a machine
-  without Chromium and both fonts.
-- **Printing.** test/printing.py prints each kind of picture from Chromium, on both papers and with
-  both margins, and measures it in the PDF. It's skipped on a machine without Chromium.
-- **The text.** Its hands, lines, headings and sentences are read back in the same way. The main line
-  is replayed to check that each sentence of the explanation is true, and names the cards and players
-  that the line shows.
-- That the text and the picture name the hint's suit, that `--hint` changes nothing else in them, and
-  that a run says when no hint fits.
-- Which defenses make no difference.
-- That the search ends. It has no time limit.
-- That every suit has two cards or more, and which ranks they get. Equivalent cards in a deal have
-  neighboring ranks.
-- Which card is the obvious one, the score for surprise, and that no twist goes unnoticed.
-- Saving the files. A saved problem has its own solution and pages beside it, and no other pages of
-  its number, after a simulated kill, power loss or disk error, and when two runs save at once. If a
-  picture can't be written, all stay as they were.
-- The options, and that those on the text and on every picture give the same problem again.
-  test/numbers.sh pins the deals, lines and "!"s of about 130 problems, so that a new version keeps
-  them.
+## Changing the program
 
-The tests also compare the solver, the lines, the other defenses, the hint, the rule about top winners
-and what's printed and drawn with a slow, separate card player (src/model.tests).
+Start at src/main.stet, and read NOTES.md for the rules that a change has to keep. The guesses in
+src/instinct.stet, the score in src/surprise.stet and the search in src/maker.stet are frozen, since
+a change to them gives numbers new deals. To check a change, run `stet prove --thorough` and then
+`stet test --thorough --scripts`.
